@@ -1,0 +1,82 @@
+// Text that's safe to put on one line of a terminal, and the room that it takes there.
+import unicode
+
+const emoji_selector = '\u{fe0f}'
+
+// Terminals draw a joined emoji as one picture or as each of its parts, and only some let the emoji
+// selector widen the character before it. This counts the larger in both cases. It also makes a
+// line as wide as the sum of its pieces, whatever meets at their edges.
+pub fn char_columns(c: Char) -> Size {
+  claim result <= 2
+  claim result >= unicode.char_width(c)
+
+  if c == emoji_selector { 1 } else { unicode.char_width(c) }
+}
+
+pub spec fn columns_of(chars: [Char]) -> Int { chars.sum(c => char_columns(c)) }
+
+// It holds characters and not bytes, so it can't end in the middle of one.
+pub type Label { pub readonly chars: List<Char>, pub readonly columns: Size }
+  claim @columns == columns_of(@chars)
+  claim every c in @chars { not c.is_unsafe_to_print() }
+
+pub fn Label.empty() -> Label { Label { chars: [], columns: 0 } }
+
+// Drops escape sequences and control characters, and turns each tab into a space.
+pub fn Label.new(text: Str) -> Label {
+  var label = Label.empty(), state = Scan.text
+  for c in text.chars {
+    is_text = state is :text
+    state = next_state(state, c)
+    shown = if c == '\t' { ' ' } else { c }
+    if is_text and not shown.is_unsafe_to_print() { label.push(shown) }
+  }
+
+  label
+}
+
+fn Label.push(edit self, c: Char) {
+  proved require not c.is_unsafe_to_print()
+
+  @chars.push(c)
+  @columns += char_columns(c)
+}
+
+pub fn Label.add(edit self, other: Label) {
+  claim @chars == old @chars + other.chars
+  claim @columns == old @columns + other.columns
+
+  @chars.extend(other.chars)
+  @columns += other.columns
+}
+
+pub fn Label.text(self) -> Text {
+  claim utf8_chars(result) == @chars.map(c => Int(c))
+
+  var text = ""
+  for at, c in @chars {
+    invariant utf8_chars(text) == @chars[..at].map(done => Int(done))
+
+    proof utf8_push(text, Int(c))
+    text.push_char(c)
+  }
+
+  text
+}
+
+// Where a reader is in an escape sequence. Dropping only the escape itself would leave the rest,
+// such as "[31m", on the line.
+type Scan = text | after_escape | in_control_sequence | in_string
+
+table next_state(state: Scan, c: Char) -> Scan {
+  _                    | '\u{1b}'   => :after_escape
+  :text                | _          => :text
+  :after_escape        | '['        => :in_control_sequence
+  :after_escape        | ']' or 'P' => :in_string
+  :after_escape        | ' '..='/'  => :after_escape
+  :after_escape        | _          => :text
+  :in_control_sequence | ' '..='?'  => :in_control_sequence
+  :in_control_sequence | _          => :text
+  :in_string           | '\u{7}'    => :text
+  :in_string           | _          => :in_string
+}
