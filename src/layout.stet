@@ -1,0 +1,160 @@
+// Chooses what to shorten or hide, so that the most important answers fit in a line.
+import ./label { Label }
+
+pub data Entry { long: Label, short: Label, importance: Int } where short.columns <= long.columns
+
+type Form = hidden | short | long
+data Slot { entry: Entry, form: Form }
+
+fn Slot.columns(self) -> Size {
+  match @form {
+    :hidden => 0
+    :short => @entry.short.columns
+    :long => @entry.long.columns
+  }
+}
+
+// Each entry that's shown pays for one separator, of `gap` columns. The first one doesn't need its
+// own, so a line can afford `width + gap`.
+spec fn cost(slot: Slot, gap: Int) -> Int {
+  if slot.form is :hidden { 0 } else { slot.columns() + gap }
+}
+
+spec fn total_cost(slots: [Slot], gap: Int) -> Int { slots.sum(slot => cost(slot, gap)) }
+
+// Even in its short form, this entry wouldn't fit in the spare room, nor in that and the place of
+// any one less important entry.
+spec fn is_crowded_out(entry: Entry, slots: [Slot], spare: Int, gap: Int) -> Bool {
+  entry.short.columns + gap > spare and every other in slots {
+    if other.entry.importance < entry.importance {
+      entry.short.columns + gap > spare + cost(other, gap)
+    }
+  }
+}
+
+// Returns the entries' positions, most important first. Ties go to the left.
+fn rank(entries: [Entry]) -> List<Size> {
+  claim result.size == entries.size
+  claim every at in result { at < entries.size }
+  claim every at in 0..entries.size { result.has(at) }
+  claim every a in 0..result.size, b in 0..a { result[a] != result[b] }
+  claim every a in 0..result.size, b in a..result.size {
+    entries[result[a]].importance >= entries[result[b]].importance
+  }
+
+  var order = List<Size>.filled_by(entries.size, at => at)
+  order.sort_with((a, b) => entries[a].importance > entries[b].importance)
+  order
+}
+
+// Shows every short form that fits, and only then spends what's left on long forms. Both passes go
+// from the most important entry down.
+fn choose_forms(entries: [Entry], width: Size, gap: Size) -> List<Slot> {
+  claim result.size == entries.size
+  claim every at in 0..entries.size { result[at].entry == entries[at] }
+  claim total_cost(result, gap) <= width + gap
+
+  // A more important entry is never hidden while a less important one that takes as much room is
+  // shown.
+  claim every hidden in result, shown in result {
+    if hidden.form is :hidden
+        and shown.form is not :hidden
+        and hidden.entry.importance > shown.entry.importance {
+      shown.columns() < hidden.entry.short.columns
+    }
+  }
+
+  // Nothing is hidden or shortened while there's room for more of it.
+  claim every slot in result {
+    if slot.form is :hidden { total_cost(result, gap) + slot.entry.short.columns > width }
+  }
+
+  claim every slot in result {
+    if slot.form is :short {
+      total_cost(result, gap) - slot.entry.short.columns + slot.entry.long.columns > width + gap
+    }
+  }
+
+  order = rank(entries)
+  var slots = entries.map(entry => Slot { entry, form: :hidden }), spare = width + gap
+  for done, at in order {
+    invariant slots.size == entries.size
+      and every i in 0..slots.size { slots[i].entry == entries[i] }
+    invariant spare >= 0 and spare + total_cost(slots, gap) == width + gap
+    invariant every i in 0..slots.size {
+      if slots[i].form is not :hidden { order[..done].has(i) }
+    }
+
+    invariant every i in order[..done] {
+      if slots[i].form is :hidden { is_crowded_out(entries[i], slots, spare, gap) }
+    }
+
+    needed = entries[at].short.columns + gap
+    if needed <= spare {
+      slots[at].form = :short
+      spare -= needed
+    }
+  }
+
+  for done, at in order {
+    invariant slots.size == entries.size
+      and every i in 0..slots.size { slots[i].entry == entries[i] }
+    invariant spare >= 0 and spare + total_cost(slots, gap) == width + gap
+    invariant every i in 0..slots.size {
+      if slots[i].form is :hidden { is_crowded_out(entries[i], slots, spare, gap) }
+    }
+
+    invariant every i in order[..done] {
+      if slots[i].form is :short { entries[i].long.columns - entries[i].short.columns > spare }
+    }
+
+    needed = entries[at].long.columns - entries[at].short.columns
+    if slots[at].form is :short and needed <= spare {
+      slots[at].form = :long
+      spare -= needed
+    }
+  }
+
+  slots
+}
+
+// The whole of each chosen form, in order, with a separator before each.
+spec fn spelled(slots: [Slot], separator: [Char]) -> [Char] {
+  slots.flat_map(slot => match slot.form {
+    :hidden => []
+    :short => separator + slot.entry.short.chars
+    :long => separator + slot.entry.long.chars
+  })
+}
+
+fn join(slots: [Slot], separator: Label) -> Label {
+  claim if slots.all(slot => slot.form is :hidden) {
+    result.chars.is_empty()
+  } else {
+    separator.chars + result.chars == spelled(slots, separator.chars)
+      and separator.columns + result.columns == total_cost(slots, separator.columns)
+  }
+
+  var line = Label.empty(), is_first = true
+  for at, slot in slots {
+    invariant is_first == slots[..at].all(done => done.form is :hidden)
+    invariant if is_first { line.chars.is_empty() and line.columns == 0 }
+    invariant spelled(slots[..at], separator.chars)
+      == if is_first { [] } else { separator.chars + line.chars }
+    invariant total_cost(slots[..at], separator.columns)
+      == if is_first { 0 } else { separator.columns + line.columns }
+
+    if slot.form is :hidden { continue }
+    if not is_first { line.add(separator) }
+    line.add(if slot.form is :long { slot.entry.long } else { slot.entry.short })
+    is_first = false
+  }
+
+  line
+}
+
+pub fn compose(entries: [Entry], separator: Label, width: Size) -> Label {
+  claim result.columns <= width
+
+  join(choose_forms(entries, width, separator.columns), separator)
+}
