@@ -1,0 +1,26 @@
+fn parsed(output: [u8]) -> (Text, Text, Int)? {
+  parse(output).map(entry => (entry.long.text(), entry.short.text(), entry.importance))
+}
+
+expect parsed("battery 9%\n9%\n80\n") == ("battery 9%", "9%", 80)
+expect parsed("battery 9%\r\n9%\r\n -3 \r\n\n\n") == ("battery 9%", "9%", -3)
+expect parsed("  5%") == ("  5%", "  5%", 0)
+expect parsed("a\nb\nhigh\n") fails Malformed.bad_importance
+expect parsed("a\nb\n99999999999999999999\n") fails Malformed.bad_importance
+expect parsed("a\nb\n1\nd\n") fails Malformed.too_many_lines
+
+test "the long form stands in for a short one that's missing, blank or wider" {
+  expect parsed("abc\n{each("", " ", "東京", "\u{1b}[m")}\n2") == ("abc", "abc", 2)
+}
+
+test "a blank first line means that there's nothing to show" {
+  expect parsed(each("", "\n", " \t\nshort\n5\n", "\u{1b}[31m\u{200b}\n")) is none
+}
+
+test "half of a character is replaced" {
+  expect parsed(concat(["ok ", "東".bytes[..2]])) == ("ok \u{fffd}", "ok \u{fffd}", 0)
+}
+
+test "any output is read or refused, without a panic" (output: List<u8>) {
+  _ = parse(output) catch Malformed(_) { none }
+}
