@@ -50,6 +50,11 @@ pub fn Label.add(edit self, other: Label) {
   @columns += other.columns
 }
 
+pub fn Label.followed_by(take self, other: Label) -> Label {
+  @add(other)
+  self
+}
+
 pub fn Label.text(self) -> Text {
   claim utf8_chars(result) == @chars.map(c => Int(c))
 

@@ -1,0 +1,125 @@
+// One item of the line: when its command runs, and whether its answer is old.
+import ./label { Label }
+import ./layout { Entry }
+
+// The time since the machine started, including the time that it was suspended.
+pub type Uptime = Duration
+
+// How soon to try again when a command couldn't even be started.
+const retry_delay = 1s
+
+pub data Pace {
+  interval: Duration,    // from one start to the next, or forever if it only runs when poked
+  grace: Duration,       // how late a new answer may be before the last one counts as old
+  idle_after: Duration,  // how long a view keeps the command running
+}
+
+// How a run ended. An answer of none means that there's nothing to show.
+pub type Outcome = answered(Entry?) | failed(Text) | not_started(Text)
+
+pub type Item {
+  pub readonly pace: Pace,
+  pub readonly is_running: Bool = false,
+  pub readonly due_at: Uptime = 0s,
+  pub readonly viewed_at: Uptime? = none,
+  // The first poke since the latest start. The run that's under way may have missed its cause.
+  pub readonly poked_at: Uptime? = none,
+  pub readonly answer: Entry? = none,
+  pub readonly answered_at: Uptime? = none,
+  // When a new answer should have replaced this one.
+  pub readonly expires_at: Uptime = forever,
+  // Why the latest run gave no answer.
+  pub readonly problem: Text? = none,
+}
+  claim if @answer is not none { @answered_at is not none }
+  claim if @answered_at is some(time) { @expires_at <= time + @pace.interval }
+  // No poke is forgotten until a run has started after it.
+  claim if @poked_at is some(time) { @due_at <= time and @expires_at <= time }
+
+fn no_later_than(time: Uptime, limit: Uptime?) -> Uptime { min(time, limit else time) }
+
+pub fn Item.new(pace: Pace) -> Item { Item { pace } }
+
+pub fn Item.view(edit self, now: Uptime) {
+  claim self == Item { ..old self, viewed_at: now }
+
+  @viewed_at = now
+}
+
+pub fn Item.is_viewed(self, now: Uptime) -> Bool {
+  @viewed_at is some(time) and now <= time + @pace.idle_after
+}
+
+pub fn Item.poke(edit self, now: Uptime) {
+  claim @poked_at is some(time) and time <= now
+  claim @is_running == old @is_running and @viewed_at == old @viewed_at
+
+  @poked_at = no_later_than(now, @poked_at)
+  @due_at = min(@due_at, now)
+  @expires_at = min(@expires_at, now)
+}
+
+pub fn Item.is_ready(self, now: Uptime) -> Bool {
+  not @is_running and @is_viewed(now) and now >= @due_at
+}
+
+// Returns true if the caller should now run the command, and then call `finish`.
+pub fn Item.start(edit self, now: Uptime) -> Bool {
+  claim result == (old self).is_ready(now)
+  claim if result { not old @is_running and @is_running } else { self == old self }
+  claim if result { @viewed_at is some(time) and now <= time + @pace.idle_after }
+
+  if not @is_ready(now) { return false }
+  @is_running = true
+  @due_at = now + @pace.interval
+  @poked_at = none
+  true
+}
+
+pub fn Item.finish(edit self, take outcome: Outcome, now: Uptime) {
+  claim not @is_running and @poked_at == old @poked_at
+  claim if old outcome is :answered(answer) {
+    @answer == answer and @answered_at == now and @problem is none
+  } else {
+    @answer == old @answer and @answered_at == old @answered_at and @problem is not none
+  }
+
+  @is_running = false
+  match take outcome {
+    :answered(answer) => {
+      @answer = answer
+      @answered_at = now
+      @expires_at = no_later_than(now + @pace.interval, @poked_at)
+      @problem = none
+    }
+    :failed(problem) => @problem = problem
+    :not_started(problem) => {
+      @problem = problem
+      @due_at = no_later_than(now + retry_delay, @poked_at)
+    }
+  }
+}
+
+pub fn Item.is_old(self, now: Uptime) -> Bool {
+  // An answer never passes for fresh after a failure, or once its interval or a poke is overdue.
+  claim if @problem is not none { result }
+  claim if @answered_at is some(time) and now > time + @pace.interval + @pace.grace { result }
+  claim if @poked_at is some(time) and now > time + @pace.grace { result }
+
+  @problem is not none or now > @expires_at + @pace.grace
+}
+
+// Returns the answer as it should appear, with the mark after each form if it's old.
+pub fn Item.entry(self, now: Uptime, old_mark: Label) -> Entry? {
+  claim if not @is_old(now) or @answer is none { result == @answer }
+  claim if @is_old(now) and @answer is some(answer) {
+    result is some(marked)
+      and marked.long.chars == answer.long.chars + old_mark.chars
+      and marked.short.chars == answer.short.chars + old_mark.chars
+      and marked.importance == answer.importance
+  }
+
+  Entry { long, short, importance } = try @answer
+  if not @is_old(now) { return @answer }
+  Entry { long: long.followed_by(old_mark), short: short.followed_by(old_mark), importance }
+}
