@@ -1,0 +1,60 @@
+// The config file, which lists the commands.
+import json { Json }
+import time
+import ./answer
+import ./item { Pace }
+
+// A name goes in requests and names a lock file, so it has no spaces or slashes.
+pub type Name = Text
+  where is_name(it), "must be 1 to 100 letters, digits, _ or -, and not begin with -"
+
+const name_bytes = ascii_set_where(c => c is 'a'..='z' | 'A'..='Z' | '0'..='9' | '_' | '-')
+
+pub fn is_name(text: Str) -> Bool {
+  1 <= text.size <= 100 and text.bytes.all(c => name_bytes.has(c)) and not text.starts_with("-")
+}
+
+type Command = Text where not it.is_blank() and not it.has(0), "must be a shell command"
+type Mark = Text where answer.visible(it) is not none, "must be visible"
+
+pub data Period { length: Duration }
+
+pub Period is Shown {
+  fn text(self) -> Text { time.format_duration(@length) }
+}
+
+pub Period is FromText {
+  misfit = "must be a time above zero, such as 500ms, 5s or 1h30m"
+
+  fn read(text: Str) -> Period? {
+    length = try time.parse_duration(text)
+    if length > 0s { Period { length } } else { none }
+  }
+}
+
+pub data Source is Json {
+  name: Name,
+  command: Command,
+  interval: Period? = none,
+  timeout: Period = Period { length: 10s },
+  grace: Period = Period { length: 2s },
+}
+
+pub data Config is Json {
+  items: List<Source>,
+  separator: Text = " | ",
+  old_mark: Mark = "?",
+  idle_after: Period = Period { length: 1m },
+} where has_distinct_names(items), "two items have the same name"
+
+fn has_distinct_names(items: [Source]) -> Bool {
+  Set.of(items.map(source => source.name)).size == items.size
+}
+
+pub fn Config.pace_of(self, source: Source) -> Pace {
+  Pace {
+    interval: source.interval?.length else forever,
+    grace: source.grace.length,
+    idle_after: @idle_after.length,
+  }
+}
