@@ -1,0 +1,60 @@
+// What goes over the socket. A client sends one line, and the daemon replies and closes.
+//
+//     line WIDTH [NAME...]      ok TEXT
+//     poke NAME...              ok
+//     anything that's refused   error MESSAGE
+import ./config { Name }
+
+pub const max_request_bytes = 1 << 20
+
+pub type Request = line(width: Size, names: List<Name>) | poke(names: List<Name>)
+pub type Reply = ok(Text) | error(Text)
+
+pub table BadRequest | message: Str {
+  unknown_verb       | "expected `line WIDTH [NAME...]` or `poke NAME...`"
+  bad_width          | "the width must be a whole number of columns"
+  bad_name           | "that can't be the name of an item"
+}
+
+pub fn parse_request(line: [u8]) -> Request {
+  text = line.utf8() else fail BadRequest.unknown_verb
+  words = text.words().list()
+  match words {
+    ["line", width, ..] => :line(parse_width(width), parse_names(words[2..]))
+    ["poke", _, ..] => :poke(parse_names(words[1..]))
+    else => fail BadRequest.unknown_verb
+  }
+}
+
+fn parse_width(word: Str) -> Size {
+  number = word.parse_digits(10) else fail BadRequest.bad_width
+  Size.of(number) else fail BadRequest.bad_width
+}
+
+fn parse_names(words: [Str]) -> List<Name> {
+  words.map(word => Name.of(word) else fail BadRequest.bad_name)
+}
+
+pub fn Request.encode(self) -> Text {
+  match self {
+    :line(width, names) => "line {width} {names.join(" ")}\n"
+    :poke(names) => "poke {names.join(" ")}\n"
+  }
+}
+
+pub fn Reply.encode(self) -> Text {
+  match self {
+    :ok(text) => "ok {text}\n"
+    :error(message) => "error {message}\n"
+  }
+}
+
+// Returns none if it isn't a reply, or was cut off in the middle of a line.
+pub fn parse_reply(bytes: [u8]) -> Reply? {
+  whole = try bytes.strip_suffix("\n")
+  match (try whole.utf8()).cut(' ') {
+    ("ok", some(text)) => Reply.ok(text)
+    ("error", some(message)) => Reply.error(message)
+    else => none
+  }
+}
