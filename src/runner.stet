@@ -1,0 +1,95 @@
+// Runs one item's command, over and over, in a task of its own.
+import exec
+import io
+import tasks
+import unix
+import ./answer
+import ./board { Board }
+import ./config { Source }
+import ./item { Outcome, Uptime }
+import ./label { Label }
+
+const max_output_bytes = 64 << 10
+
+// How long a command has to clean up, between SIGTERM and SIGKILL.
+const stop_grace = 1s
+
+// Unlike the monotonic clock, this one runs while a laptop sleeps, so its answers are old when it
+// wakes.
+pub fn uptime() -> Uptime { Process.read_clock(:since_boot) / 1000 * 1us }
+
+// Returns when the task is canceled.
+pub fn keep_running(source: Source, locks: Path) {
+  claim before exec.start(_, _) { last Board.start(name: source.name) returned true }
+
+  name = source.name
+  while not tasks.is_canceled() {
+    // An item that's already due is only waiting for a viewer.
+    due_in = Board.due_at(name) - uptime()
+    timeout = if due_in > 0s { due_in } else { forever }
+    is_ready = board.changed.wait_until(timeout, () => Board.is_ready(name, uptime()))
+    if is_ready and Board.start(name, uptime()) {
+      outcome = run_once(source, "{locks}/{name}")
+      Board.finish(name, outcome, uptime())
+    }
+  }
+}
+
+// A run can outlive our attempt to kill it, as on a dead network disk, and can outlive the daemon
+// too. So each run inherits a lock on its item's file, which the system releases only when the last
+// of its processes is gone.
+fn run_once(source: Source, lock_path: Path) -> Outcome {
+  claim before exec.start(_, _) { io.File.lock returned _ }
+
+  file = take_lock(lock_path) catch e {
+    return :not_started(if e.reason is :busy { "an earlier run is still alive" } else { "{e}" })
+  }
+
+  lock = match Exec.from_file(file.handle, 0) {
+    :ok(descriptor) => descriptor
+    :failed(cause) => return :not_started("its lock can't be passed on: {cause}")
+  }
+
+  // In a tree, whatever the command starts is killed with it, even in a session of its own. The
+  // lock's descriptor is above those that a shell script can redirect, and so close by accident.
+  options = exec.Start { group: :tree(0s), extra_fds: [lock.id()], first_extra_fd: 30 }
+  result = exec.run(
+    exec.any_program("/bin/sh", ["-c", "--", source.command]),
+    options,
+    timeout: source.timeout.length,
+    max_output_bytes: max_output_bytes,
+    stop: exec.StopOptions { grace: stop_grace },
+  ) catch e {
+    e.result
+  }
+
+  outcome_of(result)
+}
+
+fn take_lock(path: Path) -> io.File {
+  file = io.open_to_write(path, durable: false)
+  file.lock(0s)
+  file
+}
+
+fn outcome_of(result: exec.RunResult) -> Outcome {
+  match result.status {
+    :exited(0) =>
+      :answered(answer.parse(result.unchecked_output) catch e { return :failed(e.message) })
+    :exited(code) => :failed("it exited with {code}{last_complaint(result.error)}")
+    :killed(signal) => :failed("it was killed by signal {signal}")
+    :timed_out => :failed("it timed out")
+    :too_large => :failed("it printed more than {max_output_bytes} bytes")
+    :needs_terminal => :failed("it tried to use the terminal")
+    :canceled => :failed("the daemon is stopping")
+    :not_runnable => :not_started("/bin/sh can't be run")
+    :failed(cause) => :not_started("it didn't start: {cause}")
+  }
+}
+
+fn last_complaint(errors: [u8]) -> Text {
+  text = errors.utf8_lossy()
+  lines = text.lines()
+  line = lines.last_where(line => not line.is_blank()) else return ""
+  ": {Label(line).text()}"
+}

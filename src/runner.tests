@@ -1,0 +1,63 @@
+import clock { FakeRandom }
+import exec { FakeExec, FakeStreams, Script, Scripts }
+import sim
+import system { Disks, FakeDisk }
+import unix { FakeProcess }
+import ./board { Items }
+import ./config { Config, Period }
+
+const clock_source = Source { name: "clock", command: "date", interval: Period { length: 5s } }
+
+with Fs, Disk, Disks, FileInfo, FileControl = FakeDisk.new(),
+  Exec, Scripts = FakeExec.new(),
+  Net = FakeStreams.new(),
+  Process = FakeProcess.new(),
+  Random = FakeRandom.new(),
+  Board = Items(Config { items: [clock_source] })
+
+fn outcome_with(script: Script) -> Outcome {
+  Exec.register("/bin/sh", script)
+  run_once(clock_source, "lock")
+}
+
+test "a command's answer is read if it succeeds" {
+  expect outcome_with(Script { steps: [:stdout("a\nb\n7\n")] }) is :answered(some(entry))
+    and entry.importance == 7
+  expect Exec.calls == [["/bin/sh", "-c", "--", "date"]]
+}
+
+test "each way to fail is told apart" {
+  complains = Script { steps: [:stdout("a\n"), :stderr("first\n\u{1b}[1mlast\n\n")], code: 3 }
+  expect outcome_with(complains) == :failed("it exited with 3: last")
+  expect outcome_with(Script { steps: [:stdout("a\n"), :sleep(1h)], ignores_signals: true })
+    == :failed("it timed out")
+  expect outcome_with(Script { steps: [:stdout("y".repeat(70_000))] })
+    == :failed("it printed more than 65536 bytes")
+  expect outcome_with(Script { steps: [:stdout("a\nb\nc\n")] })
+    == :failed("its third line isn't a whole number")
+  expect outcome_with(Script { runnable: false }) == :not_started("/bin/sh can't be run")
+}
+
+test "a command doesn't start while an earlier run holds its lock" {
+  _lock = io.lock("lock")
+  expect outcome_with(Script {}) == :not_started("an earlier run is still alive")
+  expect Exec.calls.is_empty()
+}
+
+test "a command runs at its interval from a view until the view lapses" {
+  sim.set_max_delay(0ms)
+  io.make_folders("locks")
+  Exec.register("/bin/sh", Script { steps: [:sleep(1s)] })
+  tasks.cancel_when(
+    () => {
+      _ = tasks.sleep(1h)
+      expect Exec.calls.is_empty()
+      _ = Board.view([], uptime())
+      _ = tasks.sleep(12s)
+      expect Exec.calls.size == 3
+      _ = tasks.sleep(1h)
+      expect Exec.calls.size == 13
+    },
+    () => keep_running(clock_source, "locks"),
+  )
+}
