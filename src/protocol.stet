@@ -3,6 +3,9 @@
 //     line WIDTH [NAME...]      ok TEXT
 //     poke NAME...              ok
 //     anything that's refused   error MESSAGE
+import net
+import sockets
+import unix
 import ./config { Name }
 
 pub const max_request_bytes = 1 << 20
@@ -14,6 +17,11 @@ pub table BadRequest | message: Str {
   unknown_verb       | "expected `line WIDTH [NAME...]` or `poke NAME...`"
   bad_width          | "the width must be a whole number of columns"
   bad_name           | "that can't be the name of an item"
+}
+
+// Each side hangs up on another user.
+pub fn is_same_user(connection: net.Conn) -> Bool {
+  Sockets.peer_credentials(connection) is :known(peer) and peer.user == Process.user()
 }
 
 pub fn parse_request(line: [u8]) -> Request {

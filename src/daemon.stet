@@ -1,0 +1,62 @@
+// The daemon: a task for each command, and a task for each client.
+import io
+import net
+import streams
+import tasks
+import unix
+import ./board { Board, Items }
+import ./config { Config }
+import ./label { Label }
+import ./layout
+import ./protocol { Reply, Request }
+import ./runner { uptime }
+
+// How long a client has to send its request and read the reply.
+const client_time = 5s
+
+pub data AlreadyRunning {}
+
+// Serves until the task is canceled, and then stops the commands that are running.
+pub fn serve(setup: Config, folder: Path) {
+  io.make_private_folders(folder, durable: false)
+  _lock = io.lock("{folder}/lock", 0s) catch io.Error { reason: :busy, .. } {
+    fail AlreadyRunning {}
+  }
+
+  locks: Path = "{folder}/runs"
+  io.make_private_folders(locks, durable: false)
+  listener = net.listen_at("{folder}/socket")
+  separator = Label(setup.separator)
+  with Board = Items(setup) {
+    _ = tasks.all(
+      () => tasks.workers(() => listener.next_client(), client => serve_client(client, separator)),
+      () => tasks.each_index(setup.items.size, at => runner.keep_running(setup.items[at], locks)),
+    )
+  }
+}
+
+fn serve_client(client: net.Conn, separator: Label) {
+  if not protocol.is_same_user(client) { return }
+
+  // A client that stalls or goes away has nobody to hear about it.
+  tasks.limit_waits(client_time, () => {
+    var lines = streams.LineReader.new_fail_fast(protocol.max_request_bytes)
+    if client.next_line(edit lines) { client.add(reply_to(lines.line(), separator).encode()) }
+  }) catch _ {}
+}
+
+// It can use only the board and the clock, and neither can wait, so no command can delay a reply.
+fn reply_to(line: [u8], separator: Label) -> Reply uses Board, Process.read_clock {
+  request = protocol.parse_request(line) catch e { return :error(e.message) }
+  carry_out(request, separator) catch e { :error("no item is named {e.name}") }
+}
+
+fn carry_out(request: Request, separator: Label) -> Reply {
+  match request {
+    :line(width, names) => :ok(layout.compose(Board.view(names, uptime()), separator, width).text())
+    :poke(names) => {
+      Board.poke(names, uptime())
+      :ok("")
+    }
+  }
+}
