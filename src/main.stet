@@ -1,12 +1,17 @@
 // statusline serve
+// statusline line WIDTH [NAME...]
+// statusline poke NAME...
 //
 // Runs small status commands, each at its own pace, and fits their latest answers into a line.
 import cli
 import io
 import settings
 import sockets
-import ./config { Config }
+import system
+import ./client
+import ./config { Config, Name }
 import ./daemon
+import ./protocol { Request }
 
 // Runs status commands, and fits their latest answers into a line.
 data Options {
@@ -15,7 +20,11 @@ data Options {
 }
 
 type Action =
-  | serve(Serve)  // run the daemon
+  | serve(Serve)                          // run the daemon
+  | line(width: Size, names: List<Name>)  // print a line of these items, or of all of them
+  | poke(names: SomeNames)                // run these items' commands again
+
+type SomeNames = List<Name> where it.size > 0
 
 data Serve {
   config: cli.File?,  // the list of commands, if not ~/.config/statusline/config.json
@@ -61,10 +70,25 @@ fn serve(folder: Path, options: Serve) -> u8 {
   exit_code
 }
 
+fn ask(folder: Path, request: Request) -> u8 {
+  reply = client.ask(folder, request) catch e {
+    return io.report(1, "statusline: no answer from the daemon in {folder.display()}: {e}")
+  }
+
+  match reply {
+    :ok(text) => if request is not :poke(_) { Console.print(text) }
+    :error(message) => return io.report(2, "statusline: {system.unquoted_line(message)}")
+  }
+
+  0
+}
+
 fn main() -> u8 {
   options = cli.read<Options>("statusline") catch e { return cli.report(e) }
   folder = socket_folder(options.folder) catch e { return settings.report(e) }
   match options.action {
     :serve(serve_options) => serve(folder, serve_options)
+    :line(width, names) => ask(folder, :line(width, names))
+    :poke(names) => ask(folder, :poke(names))
   }
 }

@@ -1,6 +1,7 @@
 // These tests run the real main on a simulated machine. test/run.sh uses real processes.
 import exec { Script }
 import net
+import tasks
 import server/scenarios {
   CommandResult, HostProcess, anonymous, main_host, run_command, start_command, wait,
 }
@@ -33,6 +34,20 @@ fn with_daemon(scene: fn(HostProcess)) {
     },
   )
 }
+
+fn line(arguments: Str) -> Text {
+  result = run_command("line {arguments}")
+  expect result.exit_code == 0 and result.stderr == ""
+  result.stdout.strip_suffix("\n") else panic("a line ends with a newline")
+}
+
+// Views every item, and gives the commands time to answer.
+fn warm_up() {
+  _ = line("80")
+  wait(1s)
+}
+
+fn runs_of(command: Str) -> Int { Exec.calls.count(words => words.has(command)) }
 
 fn send(request: Str) -> Text {
   main_host()
@@ -73,5 +88,96 @@ test "a bad config is refused" {
   with_daemon(_ => {
     result = run_command("serve --config bad.json")
     expect result.exit_code == 2 and result.stderr.contains("item")
+  })
+}
+
+test "a line fits each client's width, when they all ask at once" {
+  with_daemon(_ => {
+    _ = tasks.map_index(4, _ => line("80"))
+    wait(1s)
+    expect tasks.map([22, 21, 11, 10, 3, 0], width => line("{width}"))
+      == ["Wed 14:05 | volume 40%", "Wed 14:05 | 40%", "14:05 | 40%", "Wed 14:05", "40%", ""]
+    expect runs_of("date") == 1 and runs_of("mixer") == 1
+  })
+}
+
+test "a poke runs a command again" {
+  with_daemon(_ => {
+    warm_up()
+    answers("mixer", "muted\n")
+    wait(20s)
+    expect line("80 volume") == "volume 40%"
+    expect run_command("poke volume") == CommandResult {}
+    wait(1s)
+    expect line("80 volume") == "muted"
+  })
+}
+
+test "a hung command delays no reply, isn't started again, and has its answer marked" {
+  with_daemon(_ => {
+    warm_up()
+    Exec.register("/bin/sh", Script { steps: [:sleep(24h)], ignores_signals: true }, ["mixer"])
+    _ = tasks.map_index(3, _ => run_command("poke volume"))
+    wait(3s)
+    runs_before = runs_of("mixer")
+    expect runs_before == 2
+
+    start = Clock.monotonic()
+    (lines, _) = tasks.all(
+      () => tasks.map_index(3, _ => line("80")),
+      () => tasks.map_index(3, _ => run_command("poke volume")),
+    )
+    expect Clock.monotonic() - start < 500ms
+    expect lines.all(text => text == "Wed 14:05 | volume 40%?")
+
+    // It's killed 11 s after it started, and only then are the later pokes served, by one run.
+    answers("mixer", "muted\n")
+    wait(6s)
+    expect runs_of("mixer") == 2
+    wait(3s)
+    expect runs_of("mixer") == 3 and line("80 volume") == "muted"
+  })
+}
+
+test "commands stop when nobody views them, and start again when someone does" {
+  with_daemon(_ => {
+    wait(1m)
+    expect Exec.calls.is_empty()
+    _ = line("80 clock")
+    wait(2m)
+    runs = runs_of("date")
+    expect 12 <= runs <= 13 and runs_of("mixer") == 0
+    wait(5m)
+    expect runs_of("date") == runs
+    expect line("80 clock") == "Wed 14:05?"
+    wait(1s)
+    expect line("80 clock") == "Wed 14:05"
+  })
+}
+
+test "a client that says nothing holds up nobody, and is dropped" {
+  with_daemon(_ => {
+    warm_up()
+    (silent, other) = tasks.all(
+      () => send("line"),
+      () => {
+        wait(1s)
+        line("5")
+      },
+    )
+    expect silent == "" and other == "14:05"
+  })
+}
+
+test "a client reports what went wrong" {
+  with_daemon(server => {
+    expect run_command("poke mail")
+      == CommandResult { exit_code: 2, stderr: "statusline: no item is named mail\n" }
+    expect run_command(each("line", "line -1", "poke", "poke a/b")).exit_code == 2
+
+    server.signal(:term)
+    expect server.wait_for_exit(2s) == 143
+    result = run_command("line 80")
+    expect result.exit_code == 1 and result.stderr.contains("no answer from the daemon")
   })
 }
