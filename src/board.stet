@@ -9,7 +9,7 @@ import ./layout { Entry }
 // Woken whenever a view or a poke may have made an item ready to run.
 pub const changed = tasks.Notify.new()
 
-pub shared port Board = Items { view, poke, is_ready, due_at, start, finish }
+pub shared port Board = Items { view, poke, status, is_ready, due_at, start, finish }
 
 pub type Items { by_name: Map<Text, Item>, old_mark: Label }
 pub data UnknownItem { name: Name }
@@ -41,6 +41,11 @@ fn Items.poke(edit self, names: [Name], now: Uptime) fails UnknownItem {
   @check_known(names)
   for name in names { @named(name).poke(now) }
   changed.wake_all()
+}
+
+// Has a line for each item. It doesn't count as a view.
+fn Items.status(self, now: Uptime) -> Text {
+  @by_name.map((name, each_item) => "{name}: {each_item.status(now)}").join("\n")
 }
 
 fn Items.is_ready(self, name: Str, now: Uptime) -> Bool { @named(name).is_ready(now) }

@@ -58,5 +58,6 @@ fn carry_out(request: Request, separator: Label) -> Reply {
       Board.poke(names, uptime())
       :ok("")
     }
+    :status => :ok(Board.status(uptime()))
   }
 }

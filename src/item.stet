@@ -123,3 +123,19 @@ pub fn Item.entry(self, now: Uptime, old_mark: Label) -> Entry? {
   if not @is_old(now) { return @answer }
   Entry { long: long.followed_by(old_mark), short: short.followed_by(old_mark), importance }
 }
+
+// Says what the item is doing, for someone who wonders why it's marked or missing.
+pub fn Item.status(self, now: Uptime) -> Text {
+  activity = if @is_running {
+    "running"
+  } else if @is_viewed(now) {
+    "waiting"
+  } else {
+    "not viewed"
+  }
+
+  if @problem is some(problem) { return "{activity}, failed: {problem}" }
+  if @answered_at is none { return "{activity}, no answer yet" }
+  if @answer is none { return "{activity}, nothing to show" }
+  if @is_old(now) { "{activity}, old" } else { "{activity}, fresh" }
+}

@@ -1,6 +1,7 @@
 // statusline serve
 // statusline line WIDTH [NAME...]
 // statusline poke NAME...
+// statusline status
 //
 // Runs small status commands, each at its own pace, and fits their latest answers into a line.
 import cli
@@ -23,6 +24,7 @@ type Action =
   | serve(Serve)                          // run the daemon
   | line(width: Size, names: List<Name>)  // print a line of these items, or of all of them
   | poke(names: SomeNames)                // run these items' commands again
+  | status                                // say what each item is doing, and why it last failed
 
 type SomeNames = List<Name> where it.size > 0
 
@@ -90,5 +92,6 @@ fn main() -> u8 {
     :serve(serve_options) => serve(folder, serve_options)
     :line(width, names) => ask(folder, :line(width, names))
     :poke(names) => ask(folder, :poke(names))
+    :status => ask(folder, :status)
   }
 }

@@ -181,3 +181,26 @@ test "a client reports what went wrong" {
     expect result.exit_code == 1 and result.stderr.contains("no answer from the daemon")
   })
 }
+
+test "status says what each item is doing, and isn't a view" {
+  with_daemon(_ => {
+    expect run_command("status").stdout
+      == "clock: not viewed, no answer yet\nvolume: not viewed, no answer yet\n"
+    expect Exec.calls.is_empty()
+
+    Exec.register("/bin/sh", Script { steps: [:sleep(3s), :stderr("no card\n")], code: 1 }, [
+      "mixer",
+    ])
+    warm_up()
+    expect run_command("status").stdout == "clock: waiting, fresh\nvolume: running, no answer yet\n"
+    wait(2m)
+    expect run_command("status").stdout
+      == "clock: not viewed, old\nvolume: not viewed, failed: it exited with 1: no card\n"
+
+    answers("mixer", "")
+    _ = run_command("poke volume")
+    warm_up()
+    expect run_command("status").stdout
+      == "clock: waiting, fresh\nvolume: waiting, nothing to show\n"
+  })
+}

@@ -2,6 +2,7 @@
 //
 //     line WIDTH [NAME...]      ok TEXT
 //     poke NAME...              ok
+//     status                    ok TEXT, which has a line for each item
 //     anything that's refused   error MESSAGE
 import net
 import sockets
@@ -10,11 +11,11 @@ import ./config { Name }
 
 pub const max_request_bytes = 1 << 20
 
-pub type Request = line(width: Size, names: List<Name>) | poke(names: List<Name>)
+pub type Request = line(width: Size, names: List<Name>) | poke(names: List<Name>) | status
 pub type Reply = ok(Text) | error(Text)
 
 pub table BadRequest | message: Str {
-  unknown_verb       | "expected `line WIDTH [NAME...]` or `poke NAME...`"
+  unknown_verb       | "expected `line WIDTH [NAME...]`, `poke NAME...` or `status`"
   bad_width          | "the width must be a whole number of columns"
   bad_name           | "that can't be the name of an item"
 }
@@ -30,6 +31,7 @@ pub fn parse_request(line: [u8]) -> Request {
   match words {
     ["line", width, ..] => :line(parse_width(width), parse_names(words[2..]))
     ["poke", _, ..] => :poke(parse_names(words[1..]))
+    ["status"] => :status
     else => fail BadRequest.unknown_verb
   }
 }
@@ -47,6 +49,7 @@ pub fn Request.encode(self) -> Text {
   match self {
     :line(width, names) => "line {width} {names.join(" ")}\n"
     :poke(names) => "poke {names.join(" ")}\n"
+    :status => "status\n"
   }
 }
 

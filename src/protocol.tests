@@ -1,6 +1,7 @@
 expect parse_request("line 80") == :line(80, [])
 expect parse_request(" line  0 clock cpu-1 ") == :line(0, ["clock", "cpu-1"])
 expect parse_request("poke volume") == :poke(["volume"])
+expect parse_request("status") == :status
 
 test "a request that makes no sense is refused" {
   expect parse_request(each("", "line", "poke", "LINE 80")) fails BadRequest.unknown_verb
