@@ -9,7 +9,7 @@ import sockets
 import unix
 import ./config { Name }
 
-pub const max_request_bytes = 1 << 20
+pub const max_request_bytes = 1 << 20  // including the newline
 
 pub type Request = line(width: Size, names: List<Name>) | poke(names: List<Name>) | status
 pub type Reply = ok(Text) | error(Text)

@@ -14,6 +14,10 @@ const max_output_bytes = 64 << 10
 // How long a command has to clean up, between SIGTERM and SIGKILL.
 const stop_grace = 1s
 
+// A process that's being started for another item has a copy of our descriptors for a moment, so a
+// lock can briefly outlast its run.
+const lock_wait = 500ms
+
 // Unlike the monotonic clock, this one runs while a laptop sleeps, so its answers are old when it
 // wakes.
 pub fn uptime() -> Uptime { Process.read_clock(:since_boot) / 1000 * 1us }
@@ -68,7 +72,7 @@ fn run_once(source: Source, lock_path: Path) -> Outcome {
 
 fn take_lock(path: Path) -> io.File {
   file = io.open_to_write(path, durable: false)
-  file.lock(0s)
+  file.lock(lock_wait)
   file
 }
 

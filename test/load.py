@@ -1,0 +1,83 @@
+#!/usr/bin/env python3
+"""Runs the built program, $PROGRAM, with many commands at once. It runs in an empty folder."""
+import contextlib
+import json
+import os
+import socket
+import subprocess
+import time
+
+
+def serve_command(items):
+    with open("config.json", "w") as file:
+        json.dump({"items": [{"name": f"i{n}", **item} for n, item in enumerate(items)]}, file)
+    return [os.environ["PROGRAM"], "--folder", "run", "serve", "--config", "config.json"]
+
+
+def connect():
+    connection = socket.socket(socket.AF_UNIX)
+    connection.settimeout(2)
+    connection.connect("run/socket")
+    return connection
+
+
+def ask(request):
+    with connect() as connection:
+        connection.sendall(request.encode() + b"\n")
+        return connection.makefile("rb").read().decode()
+
+
+def wait_for(condition):
+    deadline = time.monotonic() + 30
+    while time.monotonic() < deadline:
+        with contextlib.suppress(FileNotFoundError, ConnectionRefusedError):
+            if condition():
+                return
+        time.sleep(0.05)
+    raise AssertionError(ask("status"))
+
+
+@contextlib.contextmanager
+def daemon(items):
+    process = subprocess.Popen(serve_command(items))
+    try:
+        wait_for(lambda: ask("status"))
+        yield
+    finally:
+        process.terminate()
+        process.wait()
+
+
+def busy_commands_dont_block_each_other():
+    with daemon([{"command": "echo x", "interval": "1ms"}] * 10):
+        wait_for(lambda: ask("line 1") == "ok x\n")
+        for _ in range(100):
+            status = ask("status")
+            assert "failed" not in status, status
+            time.sleep(0.01)
+
+
+def hung_commands_and_silent_clients_delay_nobody():
+    hung = {"command": "sleep 60", "timeout": "1m"}
+    with daemon([hung] * 80 + [{"command": "echo x"}]):
+        wait_for(lambda: ask("line 80") == "ok x\n")
+        with contextlib.ExitStack() as silent:
+            for _ in range(30):
+                silent.enter_context(connect())
+            for _ in range(100):
+                assert ask("line 80") == "ok x\n"  # It raises if a reply takes 2 s.
+        assert ask("status").count("running") == 80
+
+
+def the_largest_answers_and_request_are_served():
+    with daemon([{"command": "head -c 65536 /dev/zero | tr '\\0' x"}] * 50):
+        whole = "ok " + " | ".join(["x" * 65536] * 50) + "\n"
+        wait_for(lambda: ask(f"line {1 << 56}") == whole)
+        assert ask("line 65535") == "ok \n"
+        request = ("line 65536" + " i0" * 349_000).ljust((1 << 20) - 1)  # The newline counts too.
+        assert ask(request) == "ok " + "x" * 65536 + "\n"
+
+
+busy_commands_dont_block_each_other()
+hung_commands_and_silent_clients_delay_nobody()
+the_largest_answers_and_request_are_served()
