@@ -1,4 +1,5 @@
 // The daemon: a task for each command, and a task for each client.
+import error
 import io
 import net
 import streams
@@ -14,13 +15,16 @@ import ./runner { uptime }
 // How long a client has to send its request and read the reply.
 const client_time = 5s
 
-pub data AlreadyRunning {}
+// A run takes about seven file descriptors.
+const files_per_item = 10
+const files_for_clients = 100
 
 // Serves until the task is canceled, and then stops the commands that are running.
 pub fn serve(setup: Config, folder: Path) {
+  check_file_limit(setup.items.size)
   io.make_private_folders(folder, durable: false)
   _lock = io.lock("{folder}/lock", 0s) catch io.Error { reason: :busy, .. } {
-    fail AlreadyRunning {}
+    fail error.other("the daemon is already running")
   }
 
   locks: Path = "{folder}/runs"
@@ -32,6 +36,17 @@ pub fn serve(setup: Config, folder: Path) {
       () => tasks.workers(() => listener.next_client(), client => serve_client(client, separator)),
       () => tasks.each_index(setup.items.size, at => runner.keep_running(setup.items[at], locks)),
     )
+  }
+}
+
+// If hung commands used up the descriptors, no client could be accepted until they timed out.
+fn check_file_limit(item_count: Size) {
+  needed = item_count * files_per_item + files_for_clients
+  match Process.resource_limit(:files) {
+    :ok(limit, _) => if limit < needed {
+      fail error.other("these items need ulimit -n to be at least {needed}")
+    }
+    :failed(cause) => fail error.other("can't read the limit on open files: {cause}")
   }
 }
 

@@ -58,13 +58,7 @@ fn serve(folder: Path, options: Serve) -> u8 {
   }
 
   (exit_code, received) = sockets.until_signal([:int, :term, :hup], shutdown_time, () => {
-    daemon.serve(setup, folder) catch e {
-      return match e {
-        daemon.AlreadyRunning(_) => io.report(1, "statusline: the daemon is already running")
-        else => io.report(1, "statusline: {e}")
-      }
-    }
-
+    daemon.serve(setup, folder) catch e { return io.report(1, "statusline: {e}") }
     0
   })
 

@@ -3,6 +3,7 @@
 import contextlib
 import json
 import os
+import resource
 import socket
 import subprocess
 import time
@@ -78,6 +79,17 @@ def the_largest_answers_and_request_are_served():
         assert ask(request) == "ok " + "x" * 65536 + "\n"
 
 
+def more_commands_than_descriptors_are_refused():
+    result = subprocess.run(
+        serve_command([{"command": "sleep 60"}] * 50),
+        preexec_fn=lambda: resource.setrlimit(resource.RLIMIT_NOFILE, (256, 256)),
+        capture_output=True,
+        timeout=10,
+    )
+    assert result.returncode == 1 and b"ulimit -n to be at least 600" in result.stderr, result
+
+
 busy_commands_dont_block_each_other()
 hung_commands_and_silent_clients_delay_nobody()
 the_largest_answers_and_request_are_served()
+more_commands_than_descriptors_are_refused()
