@@ -17,3 +17,27 @@
 5. A command never runs twice at once.
 6. An old answer never passes for a fresh one.
 7. A command that nobody is viewing isn't started.
+
+## Other rules
+- A form is shown whole or not at all, and is never cut to fit. The old mark counts toward its room.
+- Items appear in the config's order, or once each in the order that the client names them. Between
+  items of equal importance, the one on the left gets the room.
+- Colors and other escape sequences are dropped, as are control characters. A tab becomes a space,
+  and bytes that aren't UTF-8 become U+FFFD.
+- A short form that's wider than the long one is ignored.
+- A run fails if it exits with a code other than 0, times out, prints more than three lines or a bad
+  importance, or writes more than 64 KiB to either stream. It's next run at its interval or a poke.
+  A command that couldn't be started at all is tried again after a second.
+- An item that has never answered is left out of the line.
+- Any number of pokes during a run cause one more run. A poke of an item that nobody is viewing
+  takes effect when someone does.
+- A run is stopped by SIGTERM, and by SIGKILL a second later. Whatever a command leaves in the
+  background is killed when it exits.
+- Commands get the daemon's working folder and environment, and no input.
+- Time that the machine spends suspended counts toward an answer's age.
+- The config is read once, at the start. A name is 1 to 100 letters, digits, `_` or `-`, and doesn't
+  begin with `-`.
+- The daemon won't start if another uses its folder, or if the hard limit on open files is below 100
+  plus 10 for each item.
+- The daemon hangs up on a client that takes over 5 s, or sends a request of over 1 MiB.
+- A client exits with 1 if the daemon hasn't answered in 2 s, and with 2 if its request is refused.
