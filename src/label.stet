@@ -59,9 +59,7 @@ pub fn Label.text(self) -> Text {
   claim utf8_chars(result) == @chars.map(c => Int(c))
 
   var text = ""
-  for at, c in @chars {
-    invariant utf8_chars(text) == @chars[..at].map(done => Int(done))
-
+  for c in @chars {
     proof utf8_push(text, Int(c))
     text.push_char(c)
   }

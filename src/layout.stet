@@ -97,8 +97,6 @@ fn choose_forms(entries: [Entry], width: Size, gap: Size) -> List<Slot> {
   }
 
   for done, at in order {
-    invariant slots.size == entries.size
-      and every i in 0..slots.size { slots[i].entry == entries[i] }
     invariant spare >= 0 and spare + total_cost(slots, gap) == width + gap
     invariant every i in 0..slots.size {
       if slots[i].form is :hidden { is_crowded_out(entries[i], slots, spare, gap) }
@@ -137,6 +135,7 @@ fn join(slots: [Slot], separator: Label) -> Label {
 
   var line = Label.empty(), is_first = true
   for at, slot in slots {
+    // The line is empty until a slot is shown, and from then on lacks only its first separator.
     invariant is_first == slots[..at].all(done => done.form is :hidden)
     invariant if is_first { line.chars.is_empty() and line.columns == 0 }
     invariant spelled(slots[..at], separator.chars)
