@@ -1,5 +1,4 @@
 // Reads what a command printed: a long form, a short form and an importance, each on its own line.
-import unicode
 import ./label { Label }
 import ./layout { Entry }
 
@@ -33,5 +32,5 @@ fn parse_importance(line: Str) -> Int {
 // Returns none if the line would leave no mark on the screen.
 pub fn visible(line: Str) -> Label? {
   form = Label(line)
-  if form.chars.any(c => unicode.char_width(c) > 0 and not c.is_space()) { form } else { none }
+  if form.is_visible() { form } else { none }
 }

@@ -12,9 +12,18 @@ pub const changed = tasks.Notify.new()
 pub shared port Board = Items { view, poke, status, is_ready, due_at, start, finish }
 
 pub type Items { by_name: Map<Text, Item>, old_mark: Label }
+  // The mark can be seen, and nothing changes it.
+  claim @old_mark.is_visible()
+  claim every method except [named] { @old_mark == old @old_mark }
+
 pub data UnknownItem { name: Name }
 
 pub fn Items.new(setup: Config) -> Items {
+  claim result.old_mark == Label(setup.old_mark)
+  claim every source in setup.items {
+    result.by_name.get(source.name) == Item(setup.pace_of(source))
+  }
+
   Items {
     by_name: Map.of(setup.items, source => (source.name, Item(setup.pace_of(source)))),
     old_mark: Label(setup.old_mark),

@@ -21,6 +21,10 @@ const files_for_clients = 100
 
 // Serves until the task is canceled, and then stops the commands that are running.
 pub fn serve(setup: Config, folder: Path) {
+  // The board, and the separator that each client gets, come from the config.
+  claim before Items.new(given) { given == setup }
+  claim before serve_client(_, separator) { separator == Label(setup.separator) }
+
   check_file_limit(setup.items.size)
   io.make_private_folders(folder, durable: false)
   _lock = io.lock("{folder}/lock", 0s) catch io.Error { reason: :busy, .. } {

@@ -55,6 +55,11 @@ pub fn Label.followed_by(take self, other: Label) -> Label {
   self
 }
 
+// Whether it would leave a mark on the screen.
+pub fn Label.is_visible(self) -> Bool {
+  @chars.any(c => unicode.char_width(c) > 0 and not c.is_space())
+}
+
 pub fn Label.text(self) -> Text {
   claim utf8_chars(result) == @chars.map(c => Int(c))
 

@@ -19,12 +19,14 @@ fn answers(command: Str, output: Str) {
   Exec.register("/bin/sh", Script { steps: [:stdout(output)] }, [command])
 }
 
-fn with_daemon(scene: fn(HostProcess)) {
+fn with_daemon(scene: fn(HostProcess)) { with_config(two_items, scene) }
+
+fn with_config(setup: Str, scene: fn(HostProcess)) {
   scenarios.run(
     main,
     autostart: false,
     settings: ["XDG_RUNTIME_DIR=/run/me", "XDG_CONFIG_HOME=/config"],
-    files: [("/config/statusline/config.json", two_items), ("bad.json", `{"item": []}`)],
+    files: [("/config/statusline/config.json", setup), ("bad.json", `{"item": []}`)],
     () => {
       answers("date", "Wed 14:05\n14:05\n5\n")
       answers("mixer", "volume 40%\n40%\n1\n")
@@ -202,5 +204,48 @@ test "status says what each item is doing, and isn't a view" {
     warm_up()
     expect run_command("status").stdout
       == "clock: waiting, fresh\nvolume: waiting, nothing to show\n"
+  })
+}
+
+// No setting here has its default, and no two have the same value.
+const every_setting = """
+  \{"separator": " 〜 ", "old_mark": "\\u001b[2m(old)", "idle_after": "30s", "items": [
+    \{"name": "clock", "command": "date", "interval": "7s"},
+    \{"name": "volume", "command": "mixer", "timeout": "20s", "grace": "4s"}
+  ]}
+  """
+
+test "the line has the config's separator and old mark, and makes room for them" {
+  with_config(every_setting, _ => {
+    warm_up()
+    expect line("80") == "Wed 14:05 〜 volume 40%"
+
+    Exec.register("/bin/sh", Script { code: 1 }, ["mixer"])
+    _ = run_command("poke volume")
+    wait(1s)
+    expect line("28") == "Wed 14:05 〜 volume 40%(old)"
+    expect line("27") == "Wed 14:05 〜 40%(old)"
+    expect line("17") == "14:05 〜 40%(old)"
+    expect line("16") == "Wed 14:05"
+  })
+}
+
+test "a command runs at the config's pace" {
+  with_config(every_setting, _ => {
+    warm_up()
+    Exec.register("/bin/sh", Script { steps: [:sleep(24h)] }, ["mixer"])
+    _ = run_command("poke volume")
+    wait(3s)
+    expect line("80 volume") == "volume 40%"
+    wait(2s)
+    expect line("80 volume") == "volume 40%(old)"
+    wait(14s)
+    expect run_command("status").stdout.contains("volume: running")
+    wait(2s)
+    expect run_command("status").stdout.contains("volume: waiting, failed: it timed out")
+
+    // The clock was only viewed at the start, so it ran after 0, 7, 14, 21 and 28 s.
+    wait(2m)
+    expect runs_of("date") == 5
   })
 }
