@@ -8,6 +8,10 @@ import ./protocol { Reply, Request }
 const patience = 2s
 
 pub fn ask(folder: Path, request: Request) -> Reply {
+  // Nothing is sent to another user's daemon, or read from one.
+  claim before net.Conn.add(to, _) { protocol.is_same_user(to) returned true }
+  claim before net.Conn.next(from) { protocol.is_same_user(from) returned true }
+
   tasks.limit_waits(patience, () => {
     daemon = net.connect_at("{folder}/socket")
     if not protocol.is_same_user(daemon) { fail error.other("it belongs to another user") }

@@ -55,6 +55,10 @@ fn check_file_limit(item_count: Size) {
 }
 
 fn serve_client(client: net.Conn, separator: Label) {
+  // Nothing is done for another user, or sent to one.
+  claim before reply_to(_, _) { protocol.is_same_user(client) returned true }
+  claim before net.Conn.add(to, _) { protocol.is_same_user(to) returned true }
+
   if not protocol.is_same_user(client) { return }
 
   // A client that stalls or goes away has nobody to hear about it.

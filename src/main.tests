@@ -1,6 +1,7 @@
 // These tests run the real main on a simulated machine. test/run.sh uses real processes.
 import exec { Script }
 import net
+import sockets { Credentials }
 import tasks
 import server/scenarios {
   CommandResult, HostProcess, anonymous, main_host, run_command, start_command, wait,
@@ -247,5 +248,32 @@ test "a command runs at the config's pace" {
     // The clock was only viewed at the start, so it ran after 0, 7, 14, 21 and 28 s.
     wait(2m)
     expect runs_of("date") == 5
+  })
+}
+
+// Makes the next peer that's looked at be another user, or one that the system can't identify.
+fn next_peer_is_a_stranger() {
+  stranger = Credentials { process: 7, user: 1001, group: 0 }
+  Sockets.peer_credentials.answer_next(each(:known(stranger), :unknown))
+}
+
+test "the daemon hangs up on another user, and does nothing for them" {
+  with_daemon(_ => {
+    next_peer_is_a_stranger()
+    expect send("line 80\n") == "the connection was lost"  // It was closed with the request unread.
+    wait(1s)
+    expect Exec.calls.is_empty()
+    expect send("line 80\n") == "ok \n"
+  })
+}
+
+test "a client sends nothing to another user's daemon" {
+  with_daemon(_ => {
+    next_peer_is_a_stranger()
+    result = run_command("line 80")
+    expect result.exit_code == 1 and result.stdout == ""
+    expect result.stderr.contains("it belongs to another user")
+    wait(1s)
+    expect Exec.calls.is_empty()
   })
 }

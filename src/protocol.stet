@@ -22,6 +22,10 @@ pub table BadRequest | message: Str {
 
 // Each side hangs up on another user.
 pub fn is_same_user(connection: net.Conn) -> Bool {
+  claim result
+    == (last Sockets.peer_credentials(connection) returned :known(peer)
+      and Process.user returned peer.user)
+
   Sockets.peer_credentials(connection) is :known(peer) and peer.user == Process.user()
 }
 
