@@ -70,6 +70,10 @@ fn serve_client(client: net.Conn, separator: Label) {
 
 // It can use only the board and the clock, and neither can wait, so no command can delay a reply.
 fn reply_to(line: [u8], separator: Label) -> Reply uses Board, Process.read_clock {
+  // The board is told the time of this request.
+  claim before Board.view(_, now) { last uptime returned now }
+  claim before Board.poke(_, now) { last uptime returned now }
+
   request = protocol.parse_request(line) catch e { return :error(e.message) }
   carry_out(request, separator) catch e { :error("no item is named {e.name}") }
 }

@@ -4,7 +4,7 @@ import net
 import sockets { Credentials }
 import tasks
 import server/scenarios {
-  CommandResult, HostProcess, anonymous, main_host, run_command, start_command, wait,
+  CommandResult, HostProcess, anonymous, main_host, move_clock, run_command, start_command, wait,
 }
 
 with scenarios
@@ -275,5 +275,19 @@ test "a client sends nothing to another user's daemon" {
     expect result.stderr.contains("it belongs to another user")
     wait(1s)
     expect Exec.calls.is_empty()
+  })
+}
+
+test "setting the date makes an answer neither fresh nor old" {
+  with_daemon(_ => {
+    warm_up()
+    move_clock(24h)
+    expect line("80 clock") == "Wed 14:05"
+
+    wait(5m)
+    move_clock(-48h)
+    expect line("80 clock") == "Wed 14:05?"
+    wait(1s)
+    expect line("80 clock") == "Wed 14:05"
   })
 }

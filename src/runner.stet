@@ -19,12 +19,20 @@ const stop_grace = 1s
 const lock_wait = 500ms
 
 // Unlike the monotonic clock, this one runs while a laptop sleeps, so its answers are old when it
-// wakes.
-pub fn uptime() -> Uptime { Process.read_clock(:since_boot) / 1000 * 1us }
+// wakes. Unlike the wall clock, it can't be set back.
+pub fn uptime() -> Uptime {
+  claim last Process.read_clock(:since_boot) returned nanos and result.micros() == nanos / 1000
+
+  Process.read_clock(:since_boot) / 1000 * 1us
+}
 
 // Returns when the task is canceled.
 pub fn keep_running(source: Source, locks: Path) {
   claim before exec.start(_, _) { last Board.start(name: source.name) returned true }
+
+  // The board is told the time as it was last read.
+  claim before Board.start(_, now) { last uptime returned now }
+  claim before Board.finish(_, _, now) { last uptime returned now }
 
   name = source.name
   while not tasks.is_canceled() {

@@ -61,3 +61,28 @@ test "a command runs at its interval from a view until the view lapses" {
     () => keep_running(clock_source, "locks"),
   )
 }
+
+// Keeps the clock's command running while `scene` plays. Each run takes a second.
+fn while_running(scene: concurrent fn()) {
+  sim.set_max_delay(0ms)
+  io.make_folders("locks")
+  Exec.register("/bin/sh", Script { steps: [:sleep(1s), :stdout("14:05\n")] })
+  tasks.cancel_when(scene, () => keep_running(clock_source, "locks"))
+}
+
+fn shown() -> Text {
+  Board.view([], uptime()).map(entry => entry.long.text()).join("")
+}
+
+test "an answer is old when a suspended machine wakes, and is replaced at once" {
+  while_running(() => {
+    expect shown() == ""
+    _ = tasks.sleep(2s)
+    expect shown() == "14:05"
+
+    Process.time_asleep += 8h
+    expect shown() == "14:05?"
+    _ = tasks.sleep(1100ms)
+    expect shown() == "14:05"
+  })
+}
