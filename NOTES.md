@@ -34,7 +34,8 @@
 - A run is stopped by SIGTERM, and by SIGKILL a second later. Whatever a command leaves in the
   background is killed when it exits.
 - Commands get the daemon's working folder and environment, and no input.
-- Time that the machine spends suspended counts toward an answer's age.
+- An answer's age counts from the end of its run, and includes time that the machine spends
+  suspended. If a suspension makes a run outlast its timeout, the age counts from that timeout.
 - The config is read once, at the start. A name is 1 to 100 letters, digits, `_` or `-`, and doesn't
   begin with `-`.
 - The daemon won't start if another uses its folder, or if the hard limit on open files is below 100

@@ -54,6 +54,7 @@ fn has_distinct_names(items: [Source]) -> Bool {
 pub fn Config.pace_of(self, source: Source) -> Pace {
   Pace {
     interval: source.interval?.length else forever,
+    timeout: source.timeout.length,
     grace: source.grace.length,
     idle_after: @idle_after.length,
   }

@@ -12,7 +12,7 @@ fn item_refusal(members: Str) -> Text { refusal(`{"items": [{` + members + "}]}"
 
 test "an item needs only a name and a command" {
   expect first_pace(`{"items": [{"name": "a", "command": "date"}]}`)
-    == Pace { interval: forever, grace: 2s, idle_after: 1m }
+    == Pace { interval: forever, timeout: 10s, grace: 2s, idle_after: 1m }
 }
 
 test "times have units" {
@@ -20,7 +20,7 @@ test "times have units" {
     \{"idle_after": "1h30m",
       "items": [\{"name": "a", "command": "date", "interval": "500ms", "grace": "5s"}]}
     """
-  expect first_pace(text) == Pace { interval: 500ms, grace: 5s, idle_after: 90m }
+  expect first_pace(text) == Pace { interval: 500ms, timeout: 10s, grace: 5s, idle_after: 90m }
 }
 
 test "a time has to be above zero" {

@@ -10,6 +10,7 @@ const retry_delay = 1s
 
 pub data Pace {
   interval: Duration,    // from one start to the next, or forever if it only runs when poked
+  timeout: Duration,     // how long a run may take
   grace: Duration,       // how late a new answer may be before the last one counts as old
   idle_after: Duration,  // how long a view keeps the command running
 }
@@ -20,6 +21,7 @@ pub type Outcome = answered(Entry?) | failed(Text) | not_started(Text)
 pub type Item {
   pub readonly pace: Pace,
   pub readonly is_running: Bool = false,
+  pub readonly started_at: Uptime = 0s,
   pub readonly due_at: Uptime = 0s,
   pub readonly viewed_at: Uptime? = none,
   // The first poke since the latest start. The run that's under way may have missed its cause.
@@ -67,10 +69,12 @@ pub fn Item.is_ready(self, now: Uptime) -> Bool {
 pub fn Item.start(edit self, now: Uptime) -> Bool {
   claim result == (old self).is_ready(now)
   claim if result { not old @is_running and @is_running } else { self == old self }
+  claim if result { @started_at == now }
   claim if result { @viewed_at is some(time) and now <= time + @pace.idle_after }
 
   if not @is_ready(now) { return false }
   @is_running = true
+  @started_at = now
   @due_at = now + @pace.interval
   @poked_at = none
   true
@@ -79,7 +83,9 @@ pub fn Item.start(edit self, now: Uptime) -> Bool {
 pub fn Item.finish(edit self, take outcome: Outcome, now: Uptime) {
   claim not @is_running and @poked_at == old @poked_at
   claim if old outcome is :answered(answer) {
-    @answer == answer and @answered_at == now and @problem is none
+    @answer == answer
+      and @answered_at == min(now, old @started_at + @pace.timeout)
+      and @problem is none
   } else {
     @answer == old @answer and @answered_at == old @answered_at and @problem is not none
   }
@@ -87,9 +93,12 @@ pub fn Item.finish(edit self, take outcome: Outcome, now: Uptime) {
   @is_running = false
   match take outcome {
     :answered(answer) => {
+      // A run can only outlast its timeout if the machine was suspended, which that timer doesn't
+      // count. What it says may be from before then.
+      answered_at = min(now, @started_at + @pace.timeout)
       @answer = answer
-      @answered_at = now
-      @expires_at = no_later_than(now + @pace.interval, @poked_at)
+      @answered_at = answered_at
+      @expires_at = no_later_than(answered_at + @pace.interval, @poked_at)
       @problem = none
     }
     :failed(problem) => @problem = problem

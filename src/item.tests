@@ -1,5 +1,5 @@
 fn viewed_item(interval: Duration) -> Item {
-  var item = Item(Pace { interval, grace: 2s, idle_after: 60s })
+  var item = Item(Pace { interval, timeout: 1m, grace: 2s, idle_after: 60s })
   item.view(0s)
   item
 }
@@ -31,7 +31,7 @@ test "an interval runs from one start to the next, and runs never overlap" {
 }
 
 test "it runs only while it's viewed, even if it's poked" {
-  var item = Item(Pace { interval: 10s, grace: 2s, idle_after: 60s })
+  var item = Item(Pace { interval: 10s, timeout: 1m, grace: 2s, idle_after: 60s })
   item.poke(1s)
   expect not item.start(1s)
   item.view(5s)
@@ -63,6 +63,12 @@ test "an answer is marked once its replacement is overdue" {
   item.poke(15s)
   expect item.start(15s)
   expect item.shown(17s) == "b" and item.shown(17001ms) == "b?"
+}
+
+test "an answer dates from no later than its run's timeout" {
+  var item = viewed_item(10s)
+  item.run(0s, 65s, answered("a"))
+  expect item.shown(72s) == "a" and item.shown(72001ms) == "a?"
 }
 
 test "a failure keeps the last answer, and marks it until the next one" {

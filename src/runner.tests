@@ -86,3 +86,15 @@ test "an answer is old when a suspended machine wakes, and is replaced at once" 
     expect shown() == "14:05"
   })
 }
+
+test "an answer is old if the machine was suspended in the middle of its run" {
+  while_running(() => {
+    expect shown() == ""
+    _ = tasks.sleep(500ms)
+    Process.time_asleep += 8h
+    _ = tasks.sleep(1s)
+    expect shown() == "14:05?"
+    _ = tasks.sleep(1100ms)
+    expect shown() == "14:05"
+  })
+}
