@@ -37,10 +37,31 @@ pub type Item {
   claim if @answered_at is some(time) { @expires_at <= time + @pace.interval }
   // No poke is forgotten until a run has started after it.
   claim if @poked_at is some(time) { @due_at <= time and @expires_at <= time }
+  // Only the end of a run changes the answer, takes the mark off, or lets another run start.
+  claim every method except [finish] {
+    @answer == old @answer and (@is_running or not old @is_running)
+  }
+  claim every method except [finish] {
+    every time: Uptime { @is_old(time) or not (old self).is_old(time) }
+  }
+  // Only a poke or a run's end brings the mark on sooner.
+  claim every method except [poke, finish] {
+    every time: Uptime { (old self).is_old(time) or not @is_old(time) }
+  }
+  // Only a view keeps a command running.
+  claim every method except [view] { @viewed_at == old @viewed_at }
+  claim every method { @pace == old @pace }
 
 fn no_later_than(time: Uptime, limit: Uptime?) -> Uptime { min(time, limit else time) }
 
-pub fn Item.new(pace: Pace) -> Item { Item { pace } }
+pub fn Item.new(pace: Pace) -> Item {
+  claim result.pace == pace and result.viewed_at is none and result.answer is none
+
+  // It's waiting only for its first view.
+  claim not result.is_running and result.due_at == 0s
+
+  Item { pace }
+}
 
 pub fn Item.view(edit self, now: Uptime) {
   claim self == Item { ..old self, viewed_at: now }
@@ -62,6 +83,12 @@ pub fn Item.poke(edit self, now: Uptime) {
 }
 
 pub fn Item.is_ready(self, now: Uptime) -> Bool {
+  claim result
+    == (not @is_running
+      and now >= @due_at
+      and @viewed_at is some(time)
+      and now <= time + @pace.idle_after)
+
   not @is_running and @is_viewed(now) and now >= @due_at
 }
 
@@ -69,7 +96,7 @@ pub fn Item.is_ready(self, now: Uptime) -> Bool {
 pub fn Item.start(edit self, now: Uptime) -> Bool {
   claim result == (old self).is_ready(now)
   claim if result { not old @is_running and @is_running } else { self == old self }
-  claim if result { @started_at == now }
+  claim if result { @started_at == now and @due_at == now + @pace.interval }
   claim if result { @viewed_at is some(time) and now <= time + @pace.idle_after }
 
   if not @is_ready(now) { return false }
@@ -88,6 +115,13 @@ pub fn Item.finish(edit self, take outcome: Outcome, now: Uptime) {
       and @problem is none
   } else {
     @answer == old @answer and @answered_at == old @answered_at and @problem is not none
+  }
+
+  // A new answer is unmarked for just its interval and grace, unless a poke came during the run.
+  claim if old outcome is :answered(_) and @poked_at is none and @answered_at is some(answered) {
+    every time: Uptime {
+      @is_old(time) == (time > answered + @pace.interval + @pace.grace)
+    }
   }
 
   @is_running = false

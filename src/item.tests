@@ -89,3 +89,63 @@ test "a command that couldn't start is tried again soon" {
   expect not item.start(999ms)
   expect item.start(1s)
 }
+
+type Seconds = Int where 0 <= it <= 20
+type Step = view | poke | start | answer | fail_run | pass(Seconds)
+
+// What someone who watched the item would know. It keeps every poke, where the item keeps a
+// deadline.
+data History {
+  viewed_at: Uptime? = none,
+  started_at: Uptime? = none,
+  is_running: Bool = false,
+  answered_at: Uptime? = none,
+  has_failed: Bool = false,
+  pokes_before_start: List<Uptime> = [],  // that no run has answered yet
+  pokes_since_start: List<Uptime> = [],
+}
+
+test "an item agrees with a plain history of what happened to it" (steps: List<Step>) {
+  interval = each(10s, forever)
+  var item = Item(Pace { interval, timeout: 5s, grace: 2s, idle_after: 30s })
+  var seen = History {}, now = 1h
+  for step in steps {
+    is_due = not seen.pokes_since_start.is_empty()
+      or (seen.started_at.map(time => now - time >= interval) else true)
+    is_viewed = seen.viewed_at is some(time) and now - time <= 30s
+    match step {
+      :view => {
+        item.view(now)
+        seen.viewed_at = now
+      }
+      :poke => {
+        item.poke(now)
+        seen.pokes_since_start.push(now)
+      }
+      :start => if is_due and is_viewed and not seen.is_running {
+        expect item.start(now)
+        seen.started_at = now
+        seen.is_running = true
+        seen.pokes_before_start.append(replace(edit seen.pokes_since_start, []))
+      } else {
+        expect not item.start(now)
+      }
+      :answer => if seen.is_running {
+        item.finish(answered("a"), now)
+        seen.answered_at = seen.started_at.map(time => min(now, time + 5s))
+        (seen.is_running, seen.has_failed) = (false, false)
+        seen.pokes_before_start.clear()
+      }
+      :fail_run => if seen.is_running {
+        item.finish(:failed("no"), now)
+        (seen.is_running, seen.has_failed) = (false, true)
+      }
+      :pass(seconds) => now += Duration.from_seconds(seconds)
+    }
+
+    is_old = seen.has_failed
+      or (seen.answered_at is some(answered) and now - answered > interval + 2s)
+      or (seen.pokes_before_start + seen.pokes_since_start).any(poked => now - poked > 2s)
+    expect item.shown(now) == seen.answered_at.map(_ => if is_old { "a?" } else { "a" })
+  }
+}
