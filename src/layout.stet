@@ -22,6 +22,30 @@ spec fn cost(slot: Slot, gap: Int) -> Int {
 
 spec fn total_cost(slots: [Slot], gap: Int) -> Int { slots.sum(slot => cost(slot, gap)) }
 
+// A more important entry is never hidden while a less important one that takes as much room is
+// shown.
+spec fn respects_importance(slots: [Slot]) -> Bool {
+  every hidden in slots, shown in slots {
+    if hidden.form is :hidden
+        and shown.form is not :hidden
+        and hidden.entry.importance > shown.entry.importance {
+      shown.columns() < hidden.entry.short.columns
+    }
+  }
+}
+
+// Nothing is hidden or shortened while there's room for more of it.
+spec fn wastes_no_room(slots: [Slot], width: Int, gap: Int) -> Bool {
+  every slot in slots {
+    match slot.form {
+      :hidden => total_cost(slots, gap) + slot.entry.short.columns > width
+      :short =>
+        total_cost(slots, gap) - slot.entry.short.columns + slot.entry.long.columns > width + gap
+      :long => true
+    }
+  }
+}
+
 // Even in its short form, this entry wouldn't fit in the spare room, nor in that and the place of
 // any one less important entry.
 spec fn is_crowded_out(entry: Entry, slots: [Slot], spare: Int, gap: Int) -> Bool {
@@ -53,27 +77,8 @@ fn choose_forms(entries: [Entry], width: Size, gap: Size) -> List<Slot> {
   claim result.size == entries.size
   claim every at in 0..entries.size { result[at].entry == entries[at] }
   claim total_cost(result, gap) <= width + gap
-
-  // A more important entry is never hidden while a less important one that takes as much room is
-  // shown.
-  claim every hidden in result, shown in result {
-    if hidden.form is :hidden
-        and shown.form is not :hidden
-        and hidden.entry.importance > shown.entry.importance {
-      shown.columns() < hidden.entry.short.columns
-    }
-  }
-
-  // Nothing is hidden or shortened while there's room for more of it.
-  claim every slot in result {
-    if slot.form is :hidden { total_cost(result, gap) + slot.entry.short.columns > width }
-  }
-
-  claim every slot in result {
-    if slot.form is :short {
-      total_cost(result, gap) - slot.entry.short.columns + slot.entry.long.columns > width + gap
-    }
-  }
+  claim respects_importance(result)
+  claim wastes_no_room(result, width, gap)
 
   order = rank(entries)
   var slots = entries.map(entry => Slot { entry, form: :hidden }), spare = width + gap
@@ -125,13 +130,18 @@ spec fn spelled(slots: [Slot], separator: [Char]) -> [Char] {
   })
 }
 
-fn join(slots: [Slot], separator: Label) -> Label {
-  claim if slots.all(slot => slot.form is :hidden) {
-    result.chars.is_empty()
+// The line has the chosen forms, with a separator between each two, and nothing else.
+spec fn spells_out(line: Label, slots: [Slot], separator: Label) -> Bool {
+  if slots.all(slot => slot.form is :hidden) {
+    line.chars.is_empty()
   } else {
-    separator.chars + result.chars == spelled(slots, separator.chars)
-      and separator.columns + result.columns == total_cost(slots, separator.columns)
+    separator.chars + line.chars == spelled(slots, separator.chars)
+      and separator.columns + line.columns == total_cost(slots, separator.columns)
   }
+}
+
+fn join(slots: [Slot], separator: Label) -> Label {
+  claim spells_out(result, slots, separator)
 
   var line = Label.empty(), is_first = true
   for at, slot in slots {
@@ -152,8 +162,20 @@ fn join(slots: [Slot], separator: Label) -> Label {
   line
 }
 
+// All that's promised of a line: it fits, and it spells out a fair choice of these entries' forms.
+pub spec fn is_fair_line(line: Label, entries: [Entry], separator: Label, width: Int) -> Bool {
+  line.columns <= width and any slots: List<Slot> {
+    slots.size == entries.size
+      and every at in 0..entries.size { slots[at].entry == entries[at] }
+      and respects_importance(slots)
+      and wastes_no_room(slots, width, separator.columns)
+      and spells_out(line, slots, separator)
+  }
+}
+
 pub fn compose(entries: [Entry], separator: Label, width: Size) -> Label {
   claim result.columns <= width
+  claim is_fair_line(result, entries, separator, width)
 
   join(choose_forms(entries, width, separator.columns), separator)
 }
