@@ -15,6 +15,21 @@ pub type Items { by_name: Map<Text, Item>, old_mark: Label }
   // The mark can be seen, and nothing changes it.
   claim @old_mark.is_visible()
   claim every method except [named] { @old_mark == old @old_mark }
+  // No request makes an answer look fresher, or lets a running command start again.
+  claim every method except [named, finish] {
+    every name, was in old @by_name {
+      @by_name.get(name) is some(item)
+        and item.answer == was.answer
+        and (item.is_running or not was.is_running)
+        and every time: Uptime { item.is_old(time) or not was.is_old(time) }
+    }
+  }
+  // Only a view keeps a command running.
+  claim every method except [named, view] {
+    every name, was in old @by_name {
+      @by_name.get(name) is some(item) and item.viewed_at == was.viewed_at
+    }
+  }
 
 pub data UnknownItem { name: Name }
 
@@ -30,13 +45,54 @@ pub fn Items.new(setup: Config) -> Items {
   }
 }
 
+// The entries are the answers of these items, in order, each marked if it's old.
+spec fn Items.are_answers(self, entries: [Entry], names: [Text], now: Uptime) -> Bool {
+  answered = names.filter(name => @by_name.get(name) is some(item) and item.answer is not none)
+  entries.size == answered.size and every at, name in answered {
+    @by_name.get(name) is some(item) and item.appears_as(entries[at], now, @old_mark)
+  }
+}
+
+// Returns each of the names once, or every item's if there are none.
+fn Items.asked_for(self, names: [Name]) -> List<Text> {
+  claim every name in names { result.has(name) }
+  claim if names.is_empty() {
+    result == @by_name.keys()
+  } else {
+    every name in result { names.any(asked => asked == name) }
+  }
+
+  if names.is_empty() { @by_name.keys() } else { Set<Text>.of(names).keys() }
+}
+
 // Counts as a view of these items, or of all of them if `names` is empty. Returns the answers of
 // those that have something to show.
 fn Items.view(edit self, names: [Name], now: Uptime) -> List<Entry> fails UnknownItem {
+  claim fails == names.any(name => not (old @by_name).has(name))
+  claim if fails { identical(self, old self) }
+  claim if succeeds {
+    (old self).are_answers(result, (old self).asked_for(names), now)
+  }
+
+  // It's a view of those items, and of no others.
+  claim if succeeds {
+    every name, was in old @by_name {
+      @by_name.get(name) is some(item)
+        and item.viewed_at
+          == if (old self).asked_for(names).has(name) { now } else { was.viewed_at }
+    }
+  }
+
   @check_known(names)
-  viewed = if names.is_empty() { @by_name.keys() } else { Set<Text>.of(names).keys() }
+  viewed = @asked_for(names)
   var entries = List<Entry>()
-  for name in viewed {
+  for done, name in viewed {
+    invariant (old self).are_answers(entries, viewed[..done], now)
+    invariant every key, was in old @by_name {
+      @by_name.get(key) is some(item)
+        and item.viewed_at == if viewed[..done].has(key) { now } else { was.viewed_at }
+    }
+
     edit each_item = @named(name)
     each_item.view(now)
     if each_item.entry(now, @old_mark) is some(entry) { entries.push(entry) }
@@ -47,6 +103,14 @@ fn Items.view(edit self, names: [Name], now: Uptime) -> List<Entry> fails Unknow
 }
 
 fn Items.poke(edit self, names: [Name], now: Uptime) fails UnknownItem {
+  claim fails == names.any(name => not (old @by_name).has(name))
+  claim if fails { identical(self, old self) }
+  claim if succeeds {
+    every name in names {
+      @by_name.get(name) is some(item) and item.poked_at is some(time) and time <= now
+    }
+  }
+
   @check_known(names)
   for name in names { @named(name).poke(now) }
   changed.wake_all()
@@ -59,9 +123,26 @@ fn Items.status(self, now: Uptime) -> Text {
 
 fn Items.is_ready(self, name: Str, now: Uptime) -> Bool { @named(name).is_ready(now) }
 fn Items.due_at(self, name: Str) -> Uptime { @named(name).due_at }
-fn Items.start(edit self, name: Str, now: Uptime) -> Bool { @named(name).start(now) }
+
+fn Items.start(edit self, name: Str, now: Uptime) -> Bool {
+  claim result == ((old @by_name).get(name) is some(was) and was.is_ready(now))
+  claim if result {
+    @by_name.get(name) is some(item) and item.is_running and item.started_at == now
+  }
+
+  @named(name).start(now)
+}
 
 fn Items.finish(edit self, name: Str, take outcome: Outcome, now: Uptime) {
+  claim @by_name.get(name) is some(item) and not item.is_running and match old outcome {
+    :answered(answer) => item.answer == answer and item.answered_at is some(time) and time <= now
+    else => item.is_old(now)
+  }
+
+  claim every other: Text {
+    other == name or @by_name.get(other) == (old @by_name).get(other)
+  }
+
   @named(name).finish(outcome, now)
 }
 

@@ -152,15 +152,22 @@ pub fn Item.is_old(self, now: Uptime) -> Bool {
   @problem is not none or now > @expires_at + @pace.grace
 }
 
+// The entry is this item's answer, with the mark after each form if it's old and only then.
+pub spec fn Item.appears_as(self, entry: Entry, now: Uptime, old_mark: Label) -> Bool {
+  @answer is some(answer)
+    and if @is_old(now) {
+      entry.long.chars == answer.long.chars + old_mark.chars
+        and entry.short.chars == answer.short.chars + old_mark.chars
+        and entry.importance == answer.importance
+    } else {
+      entry == answer
+    }
+}
+
 // Returns the answer as it should appear, with the mark after each form if it's old.
 pub fn Item.entry(self, now: Uptime, old_mark: Label) -> Entry? {
-  claim if not @is_old(now) or @answer is none { result == @answer }
-  claim if @is_old(now) and @answer is some(answer) {
-    result is some(marked)
-      and marked.long.chars == answer.long.chars + old_mark.chars
-      and marked.short.chars == answer.short.chars + old_mark.chars
-      and marked.importance == answer.importance
-  }
+  claim (result is none) == (@answer is none)
+  claim if result is some(entry) { @appears_as(entry, now, old_mark) }
 
   Entry { long, short, importance } = try @answer
   if not @is_old(now) { return @answer }
