@@ -8,7 +8,7 @@ import unix
 import ./board { Board, Items }
 import ./config { Config }
 import ./label { Label }
-import ./layout
+import ./layout { Entry }
 import ./protocol { Reply, Request }
 import ./runner { uptime }
 
@@ -59,6 +59,18 @@ fn serve_client(client: net.Conn, separator: Label) {
   claim before reply_to(_, _) { protocol.is_same_user(client) returned true }
   claim before net.Conn.add(to, _) { protocol.is_same_user(to) returned true }
 
+  // All that a client is sent is one reply, to the line that it sent.
+  claim net.Conn.add.calls.size <= 1
+  claim before net.Conn.add(_, sent) {
+    any reply_to(line, given) returned reply {
+      given == separator
+        and sent == reply.encode()
+        and any net.Conn.next_line(from, lines, _) returned true {
+          from == client and line == lines.line()
+        }
+    }
+  }
+
   if not protocol.is_same_user(client) { return }
 
   // A client that stalls or goes away has nobody to hear about it.
@@ -68,11 +80,37 @@ fn serve_client(client: net.Conn, separator: Label) {
   }) catch _ {}
 }
 
+// The text is the whole characters of a fair line.
+spec fn is_fair_text(text: [u8], entries: [Entry], separator: Label, width: Int) -> Bool {
+  any line: Label {
+    utf8_chars(text) == line.chars.map(c => Int(c))
+      and layout.is_fair_line(line, entries, separator, width)
+  }
+}
+
 // It can use only the board and the clock, and neither can wait, so no command can delay a reply.
 fn reply_to(line: [u8], separator: Label) -> Reply uses Board, Process.read_clock {
   // The board is told the time of this request.
   claim before Board.view(_, now) { last uptime returned now }
   claim before Board.poke(_, now) { last uptime returned now }
+
+  // A request for a line gets a fair one, of the width and the items that it names. It's only
+  // refused if one of those is unknown.
+  claim if protocol.parse_request(line) returns :line(width, names) {
+    match result {
+      :ok(text) => any Board.view(viewed, _) returned entries {
+        viewed == names and is_fair_text(text, entries, separator, width)
+      }
+      :error(_) => Board.view(names, _) failed _
+    }
+  }
+
+  // No other request counts as a view, and a poke always reaches the board.
+  claim before Board.view(viewed, _) {
+    protocol.parse_request(line) returns :line(_, names) and viewed == names
+  }
+
+  claim if protocol.parse_request(line) returns :poke(names) { Board.poke(names, _) called }
 
   request = protocol.parse_request(line) catch e { return :error(e.message) }
   carry_out(request, separator) catch e { :error("no item is named {e.name}") }
