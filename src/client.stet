@@ -12,6 +12,10 @@ pub fn ask(folder: Path, request: Request) -> Reply {
   claim before net.Conn.add(to, _) { protocol.is_same_user(to) returned true }
   claim before net.Conn.next(from) { protocol.is_same_user(from) returned true }
 
+  // It sends this request, and returns the reply that it reads.
+  claim before net.Conn.add(_, sent) { sent == request.encode() }
+  claim if succeeds { last protocol.parse_reply returned some(result) }
+
   tasks.limit_waits(patience, () => {
     daemon = net.connect_at("{folder}/socket")
     if not protocol.is_same_user(daemon) { fail error.other("it belongs to another user") }

@@ -67,6 +67,13 @@ fn serve(folder: Path, options: Serve) -> u8 {
 }
 
 fn ask(folder: Path, request: Request) -> u8 {
+  // It prints only the daemon's reply to this request.
+  claim before Console.print(text) {
+    any client.ask(_, asked) returned reply {
+      asked == request and reply is :ok(said) and text == said
+    }
+  }
+
   reply = client.ask(folder, request) catch e {
     return io.report(1, "statusline: no answer from the daemon in {folder.display()}: {e}")
   }
@@ -80,6 +87,13 @@ fn ask(folder: Path, request: Request) -> u8 {
 }
 
 fn main() -> u8 {
+  // A client asks for the width and the items on its command line.
+  claim before client.ask(_, request) {
+    any cli.read<Options>(_, _, _, _, _) returned options {
+      if options.action is :line(width, names) { request == :line(width, names) }
+    }
+  }
+
   options = cli.read<Options>("statusline") catch e { return cli.report(e) }
   folder = socket_folder(options.folder) catch e { return settings.report(e) }
   match options.action {

@@ -30,6 +30,15 @@ pub fn is_same_user(connection: net.Conn) -> Bool {
 }
 
 pub fn parse_request(line: [u8]) -> Request {
+  // The width and the names are those that were written.
+  spec written = line.word_list()
+  claim if succeeds and result is :line(width, names) {
+    written.size == names.size + 2
+      and written[0] == "line"
+      and width == value_of_digits(written[1], 10)
+      and every at, name in names { name == written[at + 2] }
+  }
+
   text = line.utf8() else fail BadRequest.unknown_verb
   words = text.words().list()
   match words {
@@ -50,6 +59,10 @@ fn parse_names(words: [Str]) -> List<Name> {
 }
 
 pub fn Request.encode(self) -> Text {
+  claim if self is :line(width, _) {
+    result.word_list().get(1) is some(word) and value_of_digits(word, 10) == width
+  }
+
   match self {
     :line(width, names) => "line {width} {names.join(" ")}\n"
     :poke(names) => "poke {names.join(" ")}\n"
@@ -73,3 +86,6 @@ pub fn parse_reply(bytes: [u8]) -> Reply? {
     else => none
   }
 }
+
+// A client reads just the reply that the daemon wrote.
+pub proof fn reply_reads_back(reply: Reply) { claim parse_reply(reply.encode()) == reply }
