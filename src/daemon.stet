@@ -59,6 +59,9 @@ fn serve_client(client: net.Conn, separator: Label) {
   claim before reply_to(_, _) { protocol.is_same_user(client) returned true }
   claim before net.Conn.add(to, _) { protocol.is_same_user(to) returned true }
 
+  // It has no other way to learn of a command, and so can't wait for one.
+  claim never uses Board except [reply_to]
+
   // All that a client is sent is one reply, to the line that it sent.
   claim net.Conn.add.calls.size <= 1
   claim before net.Conn.add(_, sent) {

@@ -6,13 +6,25 @@
 // Runs small status commands, each at its own pace, and fits their latest answers into a line.
 import cli
 import io
+import net
 import settings
 import sockets
 import system
+import unix
+import ./board { Board }
 import ./client
 import ./config { Config, Name }
 import ./daemon
 import ./protocol { Request }
+import ./runner
+
+// The claims on these functions cover the whole program, since nothing goes around them.
+claim never uses programs except [runner.keep_running]
+claim never uses Board.start except [runner.keep_running]
+claim never uses Board.finish except [runner.keep_running]
+claim never uses Board.view except [daemon.reply_to]
+claim never uses net.Conn.add except [daemon.serve_client, client.ask]
+claim never uses Process.read_clock except [runner.uptime]
 
 // Runs status commands, and fits their latest answers into a line.
 data Options {

@@ -30,6 +30,19 @@ pub fn uptime() -> Uptime {
 pub fn keep_running(source: Source, locks: Path) {
   claim before exec.start(_, _) { last Board.start(name: source.name) returned true }
 
+  // Each clearance is for one run, under this item's own lock, and the board hears how it ended.
+  claim before run_once(given, path) {
+    given == source
+      and path == lock_of(source, locks)
+      and Board.start.calls.count(call => call.result == true) == run_once.calls.size + 1
+  }
+
+  claim before Board.finish(name, outcome, _) {
+    name == source.name and last run_once returned outcome
+  }
+
+  claim if succeeds { Board.finish.calls.size == run_once.calls.size }
+
   // The board is told the time as it was last read.
   claim before Board.start(_, now) { last uptime returned now }
   claim before Board.finish(_, _, now) { last uptime returned now }
@@ -41,17 +54,32 @@ pub fn keep_running(source: Source, locks: Path) {
     timeout = if due_in > 0s { due_in } else { forever }
     is_ready = board.changed.wait_until(timeout, () => Board.is_ready(name, uptime()))
     if is_ready and Board.start(name, uptime()) {
-      outcome = run_once(source, "{locks}/{name}")
+      outcome = run_once(source, lock_of(source, locks))
       Board.finish(name, outcome, uptime())
     }
   }
 }
+
+fn lock_of(source: Source, locks: Path) -> Path { "{locks}/{source.name}" }
 
 // A run can outlive our attempt to kill it, as on a dead network disk, and can outlive the daemon
 // too. So each run inherits a lock on its item's file, which the system releases only when the last
 // of its processes is gone.
 fn run_once(source: Source, lock_path: Path) -> Outcome {
   claim before exec.start(_, _) { io.File.lock returned _ }
+  claim exec.start.calls.size <= 1
+
+  // The run inherits the file that was locked, and has the config's time limit.
+  claim before exec.run(_, options, timeout, _, _, _) {
+    timeout == source.timeout.length
+      and options.group is :tree(_)
+      and any take_lock(path) returned file {
+        path == lock_path
+          and any Exec.from_file(handle, _) returned :ok(lock) {
+            handle == file.handle and options.extra_fds == [lock.id()]
+          }
+      }
+  }
 
   file = take_lock(lock_path) catch e {
     return :not_started(if e.reason is :busy { "an earlier run is still alive" } else { "{e}" })
@@ -79,16 +107,24 @@ fn run_once(source: Source, lock_path: Path) -> Outcome {
 }
 
 fn take_lock(path: Path) -> io.File {
+  claim if succeeds {
+    io.open_to_write(path, _) returned result
+      and any io.File.lock(locked, _, shared) returned _ { locked == result and not shared }
+  }
+
   file = io.open_to_write(path, durable: false)
   file.lock(lock_wait)
   file
 }
 
-fn outcome_of(result: exec.RunResult) -> Outcome {
-  match result.status {
+fn outcome_of(run: exec.RunResult) -> Outcome {
+  // A run that failed never passes for one that answered.
+  claim if result is :answered(_) { run.status is :exited(0) }
+
+  match run.status {
     :exited(0) =>
-      :answered(answer.parse(result.unchecked_output) catch e { return :failed(e.message) })
-    :exited(code) => :failed("it exited with {code}{last_complaint(result.error)}")
+      :answered(answer.parse(run.unchecked_output) catch e { return :failed(e.message) })
+    :exited(code) => :failed("it exited with {code}{last_complaint(run.error)}")
     :killed(signal) => :failed("it was killed by signal {signal}")
     :timed_out => :failed("it timed out")
     :too_large => :failed("it printed more than {max_output_bytes} bytes")

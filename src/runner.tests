@@ -98,3 +98,23 @@ test "an answer is old if the machine was suspended in the middle of its run" {
     expect shown() == "14:05"
   })
 }
+
+test "a run that's killed, or floods its error stream, gives no answer" {
+  expect outcome_of(exec.RunResult { status: :killed(9), unchecked_output: ['a'] })
+    == :failed("it was killed by signal 9")
+  expect outcome_with(Script { steps: [:stdout("a\n"), :stderr("y".repeat(65_537))] })
+    == :failed("it printed more than 65536 bytes")
+}
+
+test "a command doesn't run without a lock, and is tried again a second later" {
+  while_running(() => {
+    io.remove("locks")
+    expect shown() == ""
+    _ = tasks.sleep(500ms)
+    expect Exec.calls.is_empty() and Board.status(uptime()).contains("failed")
+
+    io.make_folders("locks")
+    _ = tasks.sleep(600ms)
+    expect Exec.calls.size == 1
+  })
+}
