@@ -1,8 +1,10 @@
 // These tests run the real main on a simulated machine. test/run.sh uses real processes.
 import exec { Script }
 import net
+import sim
 import sockets { Credentials }
 import tasks
+import unicode
 import server/scenarios {
   CommandResult, HostProcess, anonymous, main_host, move_clock, run_command, start_command, wait,
 }
@@ -289,5 +291,73 @@ test "setting the date makes an answer neither fresh nor old" {
     expect line("80 clock") == "Wed 14:05?"
     wait(1s)
     expect line("80 clock") == "Wed 14:05"
+  })
+}
+
+// What a command might print: wide and combining characters, and ways to move the cursor.
+table Piece | printed: Str | shown: Str {
+  letter    | "a"          | "a"
+  wide      | "東"         | "東"
+  accent    | "e\u{301}"   | "e\u{301}"
+  tab       | "\t"         | " "
+  color     | "\u{1b}[31m" | ""
+  move_up   | "\u{1b}[2A"  | ""
+  erase     | "\u{8}\r"    | ""
+}
+
+type Pieces = List<Piece> where it.size <= 4
+type Importance = Int where -1 <= it <= 1
+type Width = Int where 0 <= it <= 30
+
+test "a printed line keeps the spec's rules, whatever two commands print" (
+  left: Pieces,
+  right: Pieces,
+  importance: Importance,
+  width: Width,
+  right_fails: Bool,
+) {
+  with_daemon(_ => {
+    answers("date", "L{left.map(piece => piece.printed).join("")}\n\n{importance}")
+    answers("mixer", "R{right.map(piece => piece.printed).join("")}")
+    warm_up()
+    if right_fails {
+      Exec.register("/bin/sh", Script { steps: [:stdout("wrong")], code: 1 }, ["mixer"])
+      _ = run_command("poke volume")
+      wait(1s)
+    }
+
+    left_form = "L{left.map(piece => piece.shown).join("")}"
+    right_form = "R{right.map(piece => piece.shown).join("")}{if right_fails { "?" } else { "" }}"
+    (first, second) = if importance >= 0 {
+      (left_form, right_form)
+    } else {
+      (right_form, left_form)
+    }
+
+    choices: [Text] = ["{left_form} | {right_form}", first, second]
+    expect line("{width}")
+      == (choices.first_where(text => unicode.display_width(text) <= width) else "")
+  })
+}
+
+test "no poke is lost, in any order of pokes, views and runs" {
+  with_daemon(_ => {
+    warm_up()
+    simulate(only: [], () => {
+      _ = tasks.map_index(3, n => {
+        answers("mixer", "level {n}\n")
+        expect send("poke volume\n") == "ok \n"
+        expect send("line 80 volume\n").starts_with("ok ")
+      })
+
+      answers("mixer", "muted\n")
+      expect send("poke volume\n") == "ok \n"
+    })
+
+    // A simulation may resume a task seconds late. Nothing in this wait could make up for a lost
+    // poke.
+    sim.set_max_delay(0ms)
+    wait(30s)
+    expect line("80 volume") == "muted"
   })
 }

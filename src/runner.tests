@@ -118,3 +118,20 @@ test "a command doesn't run without a lock, and is tried again a second later" {
     expect Exec.calls.size == 1
   })
 }
+
+test "whatever fails around a run, a replaced answer never passes for fresh, and the item recovers" {
+  while_running(() => {
+    _ = shown()
+    _ = tasks.sleep(2s)
+    Exec.register("/bin/sh", Script { steps: [:sleep(1s), :stdout("14:06\n")] })
+    simulate(() => {
+      Board.poke(["clock"], uptime())
+      _ = tasks.sleep(2100ms)
+      expect shown() is "14:06" | "14:05?"
+    })
+
+    _ = shown()  // A fault can take a day to settle, and the last view has lapsed by then.
+    _ = tasks.sleep(20s)
+    expect shown() == "14:06"
+  })
+}
