@@ -361,3 +361,18 @@ test "no poke is lost, in any order of pokes, views and runs" {
     expect line("80 volume") == "muted"
   })
 }
+
+test "without the XDG variables, the config and the socket are under the home folder" {
+  scenarios.run(
+    main,
+    autostart: false,
+    settings: ["HOME=/home/ann"],
+    files: [("/home/ann/.config/statusline/config.json", `{"items": []}`)],
+    () => {
+      _ = start_command("serve")
+      wait(1s)
+      expect run_command("line 80") == CommandResult { stdout: "\n" }
+      expect run_command("--folder /home/ann/.local/state/statusline line 80").exit_code == 0
+    },
+  )
+}

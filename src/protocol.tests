@@ -23,3 +23,4 @@ test "a reply reads back" (reply: Reply) { expect parse_reply(reply.encode()) ==
 
 expect parse_reply("ok 14:0") is none
 expect parse_reply("") is none
+expect parse_reply("okay 14:05\n") is none

@@ -79,6 +79,22 @@ def the_largest_answers_and_request_are_served():
         assert ask(request) == "ok " + "x" * 65536 + "\n"
 
 
+def oversized_and_trickled_requests_are_dropped():
+    with daemon([{"command": "echo x"}]):
+        with contextlib.suppress(BrokenPipeError, ConnectionResetError):
+            assert ask("line 80".ljust(1 << 20)) == ""  # With its newline, it's a byte too long.
+
+        # The 5 s are for the whole request, and don't start again with each byte.
+        with connect() as connection:
+            start = time.monotonic()
+            with contextlib.suppress(BrokenPipeError, ConnectionResetError):
+                while time.monotonic() - start < 15:
+                    connection.sendall(b" ")
+                    time.sleep(0.1)
+            assert 4 < time.monotonic() - start < 15
+        assert ask("status") == "ok i0: not viewed, no answer yet\n"
+
+
 def more_commands_than_descriptors_are_refused():
     result = subprocess.run(
         serve_command([{"command": "sleep 60"}] * 50),
@@ -92,4 +108,5 @@ def more_commands_than_descriptors_are_refused():
 busy_commands_dont_block_each_other()
 hung_commands_and_silent_clients_delay_nobody()
 the_largest_answers_and_request_are_served()
+oversized_and_trickled_requests_are_dropped()
 more_commands_than_descriptors_are_refused()

@@ -20,7 +20,7 @@ has_lines() { test -e "$2" && test "$(wc -l < "$2")" -ge "$1"; }
 is_gone() { ! grep -qs '^State:.[^Z]' "/proc/$1/status"; }
 
 start_daemon() {
-  "$PROGRAM" --folder run serve --config config.json &
+  GREETING=hello "$PROGRAM" --folder run serve --config config.json < config.json &
   daemon=$!
   wait_for reports city
 }
@@ -39,6 +39,8 @@ cat > config.json <<'END'
   {"name": "city", "command": "printf '\\033[1m東京 21°C\\033[m\\n21°\\n5\\n'"},
   {"name": "note", "command": "cat note"},
   {"name": "stubborn", "command": "sh stubborn.sh", "interval": "50ms", "timeout": "500ms"},
+  {"name": "context", "command": "echo $GREETING $(pwd -P) $(wc -c)"},
+  {"name": "tidy", "command": "trap 'touch tidied; exit' TERM; sleep 60 & wait", "timeout": "2s"},
   {"name": "flood", "command": "yes"},
   {"name": "forks", "command": "sleep 60 & echo $! > forks.pid; echo forked"},
   {"name": "slow", "command": "echo $$ >> slow.pids; exec sleep 60", "timeout": "1m"},
@@ -69,6 +71,14 @@ wait_for has_lines 3 stubborn.pids
 test ! -e overlaps
 shows '21°' 3 slow city stubborn
 reports 'slow: running'
+
+echo "A command gets the daemon's environment and folder, but not its input."
+wait_for shows "hello $(pwd -P) 0" 9999 context
+
+echo "A command that times out has a chance to clean up."
+statusline line 80 tidy > /dev/null
+wait_for reports 'tidy: .*timed out'
+test -e tidied
 
 echo "A flood of output and a process that's left behind are both stopped."
 wait_for shows forked 80 flood forks
