@@ -24,6 +24,7 @@ claim never uses Board.start except [runner.keep_running]
 claim never uses Board.finish except [runner.keep_running]
 claim never uses Board.view except [daemon.reply_to]
 claim never uses net.Conn.add except [daemon.serve_client, client.ask]
+claim never uses Net.write except [net.Conn.add, runner.keep_running]
 claim never uses Process.read_clock except [runner.uptime]
 
 // Runs status commands, and fits their latest answers into a line.
