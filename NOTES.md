@@ -8,6 +8,8 @@
   Otherwise a hidden battery item could never report that it has become important.
 - **How wide is an emoji that's made of several characters?** Terminals disagree, so here it counts
   as the most that any of them draws: the sum of its parts. The line may come out a little short.
+- **Are two items with the same command one command?** Here they aren't. Each item has its own lock,
+  so the two may run at once.
 
 ## Rules that must always hold
 1. My line is never wider than I asked for.
@@ -17,6 +19,7 @@
 5. A command never runs twice at once.
 6. An old answer never passes for a fresh one.
 7. A command that nobody is viewing isn't started.
+8. Another user can't read my line, run my commands, or pose as my daemon.
 
 ## Other rules
 - A form is shown whole or not at all, and is never cut to fit. The old mark counts toward its room.
@@ -33,7 +36,8 @@
   takes effect when someone does.
 - A run is stopped by SIGTERM, and by SIGKILL a second later. Whatever a command leaves in the
   background is killed when it exits.
-- Commands get the daemon's working folder and environment, and no input.
+- Commands get the daemon's working folder and environment, apart from variables that begin with
+  `STET_`, and no input.
 - An answer's age counts from the end of its run, and includes time that the machine spends
   suspended. If a suspension makes a run outlast its timeout, the age counts from that timeout.
 - The config is read once, at the start. A name is 1 to 100 letters, digits, `_` or `-`, and doesn't
