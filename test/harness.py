@@ -1,0 +1,47 @@
+"""Starts the built program, $PROGRAM, and talks to it, for the scripts in this folder."""
+import contextlib
+import json
+import os
+import socket
+import subprocess
+import time
+
+
+def serve_command(items):
+    with open("config.json", "w") as file:
+        json.dump({"items": [{"name": f"i{n}", **item} for n, item in enumerate(items)]}, file)
+    return [os.environ["PROGRAM"], "--folder", "run", "serve", "--config", "config.json"]
+
+
+def connect():
+    connection = socket.socket(socket.AF_UNIX)
+    connection.settimeout(2)
+    connection.connect("run/socket")
+    return connection
+
+
+def ask(request):
+    with connect() as connection:
+        connection.sendall(request.encode() + b"\n")
+        return connection.makefile("rb").read().decode()
+
+
+def wait_for(condition):
+    deadline = time.monotonic() + 30
+    while time.monotonic() < deadline:
+        with contextlib.suppress(FileNotFoundError, ConnectionRefusedError):
+            if condition():
+                return
+        time.sleep(0.05)
+    raise AssertionError(ask("status"))
+
+
+@contextlib.contextmanager
+def daemon(items):
+    process = subprocess.Popen(serve_command(items))
+    try:
+        wait_for(lambda: ask("status"))
+        yield process
+    finally:
+        process.terminate()
+        process.wait()
