@@ -10,6 +10,10 @@
   as the most that any of them draws: the sum of its parts. The line may come out a little short.
 - **Are two items with the same command one command?** Here they aren't. Each item has its own lock,
   so the two may run at once.
+- **How far must "never runs twice at once" reach?** Here it misses two cases. One is a process that
+  outlives its run after it has both left the run's process group and closed its lock. The other is
+  a run whose folder is deleted under it, as at logout, if a second daemon is then started. A control
+  group for each item would cover both, but the daemon would then need systemd or root.
 
 ## Rules that must always hold
 1. My line is never wider than I asked for.
@@ -35,7 +39,8 @@
 - Any number of pokes during a run cause one more run. A poke of an item that nobody is viewing
   takes effect when someone does.
 - A run is stopped by SIGTERM, and by SIGKILL a second later. Whatever a command leaves in the
-  background is killed when it exits.
+  background is killed when it exits. If a process can't be killed, its item isn't run until it has
+  ended, and its group gets a SIGURG each time that's checked.
 - Commands get the daemon's working folder and environment, apart from variables that begin with
   `STET_`, and no input.
 - An answer's age counts from the end of its run, and includes time that the machine spends

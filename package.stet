@@ -6,5 +6,7 @@ limits src/main.stet
   may connect to $--folder, $XDG_RUNTIME_DIR/statusline, $HOME/.local/state/statusline
   may edit $--folder, $XDG_RUNTIME_DIR/statusline, $HOME/.local/state/statusline
   may read $--config, $XDG_CONFIG_HOME/statusline/config.json, $HOME/.config/statusline/config.json
+  may read /proc
   may run /bin/sh -c *
-  only src/runner may use programs, exec.any_program
+  only src/runner, src/survivors may use programs
+  only src/runner may use Exec, exec.any_program

@@ -8,6 +8,7 @@ import ./board { Board }
 import ./config { Source }
 import ./item { Outcome, Uptime }
 import ./label { Label }
+import ./survivors
 
 const max_output_bytes = 64 << 10
 
@@ -17,6 +18,8 @@ const stop_grace = 1s
 // A process that's being started for another item has a copy of our descriptors for a moment, so a
 // lock can briefly outlast its run.
 const lock_wait = 500ms
+
+const still_alive = "an earlier run is still alive"
 
 // Unlike the monotonic clock, this one runs while a laptop sleeps, so its answers are old when it
 // wakes. Unlike the wall clock, it can't be set back.
@@ -64,9 +67,13 @@ fn lock_of(source: Source, locks: Path) -> Path { "{locks}/{source.name}" }
 
 // A run can outlive our attempt to kill it, as on a dead network disk, and can outlive the daemon
 // too. So each run inherits a lock on its item's file, which the system releases only when the last
-// of its processes is gone.
+// process that has it open is gone. The others are found by their process group.
 fn run_once(source: Source, lock_path: Path) -> Outcome {
   claim before exec.start(_, _) { io.File.lock returned _ }
+  claim before exec.start(_, _) {
+    any take_lock(_) returned file { last survivors.remain(file) returned false }
+  }
+
   claim exec.start.calls.size <= 1
 
   // The run inherits the file that was locked, and has the config's time limit.
@@ -82,19 +89,26 @@ fn run_once(source: Source, lock_path: Path) -> Outcome {
   }
 
   file = take_lock(lock_path) catch e {
-    return :not_started(if e.reason is :busy { "an earlier run is still alive" } else { "{e}" })
+    return :not_started(if e.reason is :busy { still_alive } else { "{e}" })
   }
+
+  has_survivors = survivors.remain(file) catch e { return :not_started("{e}") }
+  if has_survivors { return :not_started(still_alive) }
 
   lock = match Exec.from_file(file.handle, 0) {
     :ok(descriptor) => descriptor
     :failed(cause) => return :not_started("its lock can't be passed on: {cause}")
   }
 
-  // In a tree, whatever the command starts is killed with it, even in a session of its own. The
-  // lock's descriptor is above those that a shell script can redirect, and so close by accident.
-  options = exec.Start { group: :tree(0s), extra_fds: [lock.id()], first_extra_fd: 30 }
+  // In a tree, whatever the command starts is killed with it, even in a session of its own.
+  options = exec.Start {
+    group: :tree(0s),
+    extra_fds: [lock.id()],
+    first_extra_fd: survivors.lock_fd,
+  }
+
   result = exec.run(
-    exec.any_program("/bin/sh", ["-c", "--", source.command]),
+    exec.any_program("/bin/sh", ["-c", survivors.note_and_run, "sh", source.command]),
     options,
     timeout: source.timeout.length,
     max_output_bytes: max_output_bytes,
@@ -102,6 +116,10 @@ fn run_once(source: Source, lock_path: Path) -> Outcome {
   ) catch e {
     e.result
   }
+
+  // This removes the run's note before its group's ID can be reused. If it fails, so be it: the
+  // next run looks again.
+  _ = as_cleanup(() => survivors.remain(file)) catch _ {}
 
   outcome_of(result)
 }

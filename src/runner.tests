@@ -11,7 +11,7 @@ const clock_source = Source { name: "clock", command: "date", interval: Period {
 with Fs, Disk, Disks, FileInfo, FileControl = FakeDisk.new(),
   Exec, Scripts = FakeExec.new(),
   Net = FakeStreams.new(),
-  Process = FakeProcess.new(),
+  Process, ProcessControl = FakeProcess.new(),
   Random = FakeRandom.new(),
   Board = Items(Config { items: [clock_source] })
 
@@ -23,7 +23,7 @@ fn outcome_with(script: Script) -> Outcome {
 test "a command's answer is read if it succeeds" {
   expect outcome_with(Script { steps: [:stdout("a\nb\n7\n")] }) is :answered(some(entry))
     and entry.importance == 7
-  expect Exec.calls == [["/bin/sh", "-c", "--", "date"]]
+  expect Exec.calls == [["/bin/sh", "-c", survivors.note_and_run, "sh", "date"]]
 }
 
 test "each way to fail is told apart" {
