@@ -376,3 +376,16 @@ test "without the XDG variables, the config and the socket are under the home fo
     },
   )
 }
+
+test "a client doesn't wait while a stopping daemon kills a hung command" {
+  with_daemon(server => {
+    Exec.register("/bin/sh", Script { steps: [:sleep(24h)], ignores_signals: true }, ["mixer"])
+    warm_up()
+    server.signal(:term)
+    wait(100ms)
+
+    start = Clock.monotonic()
+    expect run_command("line 80").exit_code == 1
+    expect Clock.monotonic() - start < 200ms
+  })
+}
