@@ -389,3 +389,24 @@ test "a client doesn't wait while a stopping daemon kills a hung command" {
     expect Clock.monotonic() - start < 200ms
   })
 }
+
+type Tenths = Int where 0 <= it <= 120
+
+test "a client never waits, at any point in a hung command's life or the daemon's" (
+  hung_for: Tenths,
+  is_stopping: Bool,
+) {
+  with_daemon(server => {
+    Exec.register("/bin/sh", Script { steps: [:sleep(24h)], ignores_signals: true }, ["mixer"])
+    _ = line("80")
+    wait(100ms * hung_for)
+    if is_stopping { server.signal(each(:term, :int, :hup)) }
+
+    for request in ["line 80", "poke volume", "status", "line 5 volume"] {
+      wait(300ms)
+      start = Clock.monotonic()
+      expect run_command(request).exit_code == if is_stopping { 1 } else { 0 }
+      expect Clock.monotonic() - start < 200ms
+    }
+  })
+}
