@@ -49,5 +49,6 @@
   begin with `-`.
 - The daemon won't start if another uses its folder, or if the hard limit on open files is below 100
   plus 10 for each item.
+- Once it has been told to stop, the daemon refuses clients while it ends its commands.
 - The daemon hangs up on a client that takes over 5 s, or sends a request of over 1 MiB.
 - A client exits with 1 if the daemon hasn't answered in 2 s, and with 2 if its request is refused.

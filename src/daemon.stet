@@ -37,7 +37,10 @@ pub fn serve(setup: Config, folder: Path) {
   separator = Label(setup.separator)
   with Board = Items(setup) {
     _ = tasks.all(
-      () => tasks.workers(() => listener.next_client(), client => serve_client(client, separator)),
+      () => {
+        tasks.workers(() => listener.next_client(), client => serve_client(client, separator))
+        Net.close(listener)  // Or new clients would wait until the last hung command is killed.
+      },
       () => tasks.each_index(setup.items.size, at => runner.keep_running(setup.items[at], locks)),
     )
   }
