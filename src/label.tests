@@ -4,6 +4,8 @@ expect Label("e\u{301}").columns == 1
 expect Label("🇳🇴").columns == 2
 expect Label("\u{2764}\u{fe0f}").columns == 2
 expect Label("👩\u{200d}💻").columns == 4
+expect Label("\u{6dd}١").columns == 2  // The end of a verse, in Arabic
+expect Label("㉌").columns == 2
 
 test "ordinary text is kept as it is" {
   text = each("", " a | b ", "東京 e\u{301} [31m", "👩\u{200d}💻")
