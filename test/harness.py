@@ -26,13 +26,13 @@ def ask(request):
         return connection.makefile("rb").read().decode()
 
 
-def wait_for(condition):
+def wait_for(condition, every=0.05):
     deadline = time.monotonic() + 30
     while time.monotonic() < deadline:
         with contextlib.suppress(FileNotFoundError, ConnectionRefusedError):
             if condition():
                 return
-        time.sleep(0.05)
+        time.sleep(every)
     raise AssertionError(ask("status"))
 
 
