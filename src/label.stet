@@ -1,8 +1,6 @@
 // Text that's safe to put on one line of a terminal, and the room that it takes there.
 import unicode
 
-const emoji_selector = '\u{fe0f}'
-
 // Terminals draw a joined emoji as one picture or as each of its parts, and only some let the emoji
 // selector widen the character before it. This counts the larger in both cases. It also makes a
 // line as wide as the sum of its pieces, whatever meets at their edges.
@@ -10,7 +8,15 @@ pub fn char_columns(c: Char) -> Size {
   claim result <= 2
   claim result >= unicode.char_width(c)
 
-  if c == emoji_selector { 1 } else { unicode.char_width(c) }
+  match c {
+    '\u{fe0f}' => 1  // the emoji selector
+    // The C library, which terminals follow, counts these as wider than Unicode's tables do. They
+    // are the signs that are drawn around a number, and the circled numbers on black squares.
+    '\u{600}'..='\u{605}' | '\u{6dd}' | '\u{70f}' | '\u{890}' | '\u{891}' | '\u{8e2}' => 1
+    '\u{110bd}' | '\u{110cd}' => 1
+    '\u{3248}'..='\u{324f}' => 2
+    else => unicode.char_width(c)
+  }
 }
 
 pub spec fn columns_of(chars: [Char]) -> Int { chars.sum(c => char_columns(c)) }
