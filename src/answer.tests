@@ -24,3 +24,12 @@ test "half of a character is replaced" {
 test "any output is read or refused, without a panic" (output: List<u8>) {
   _ = parse(output) catch Malformed(_) { none }
 }
+
+test "a color that's reset after the last line doesn't fail the run" {
+  expect parsed("\u{1b}[31mhot\nh\n\u{1b}[0m") == ("hot", "h", 0)
+  expect parsed("\u{1b}[31mhot\nh\n5\n\u{1b}[0m") == ("hot", "h", 5)
+}
+
+test "a picture's escape sequence leaves nothing on the line" {
+  expect parsed("\u{1b}_Gf=100;AAAA\u{1b}\\sunny") == ("sunny", "sunny", 0)
+}
