@@ -33,3 +33,24 @@ test "a color that's reset after the last line doesn't fail the run" {
 test "a picture's escape sequence leaves nothing on the line" {
   expect parsed("\u{1b}_Gf=100;AAAA\u{1b}\\sunny") == ("sunny", "sunny", 0)
 }
+
+// There's one of each form in ECMA-48, and the title that tmux and screen add.
+table Escape       | text: Str {
+  save_cursor      | "\u{1b}7"
+  character_set    | "\u{1b}(B"
+  control_sequence | "\u{1b}[38;5;196m"
+  device_control   | "\u{1b}Pq#0\u{1b}\\"
+  start_of_string  | "\u{1b}Xabc\u{1b}\\"
+  system_command   | "\u{1b}]0;abc\u{7}"
+  privacy_message  | "\u{1b}^abc\u{1b}\\"
+  program_command  | "\u{1b}_Gabc\u{1b}\\"
+  window_title     | "\u{1b}kabc\u{1b}\\"
+  shift_in         | "\u{f}"
+}
+
+test "an escape sequence changes nothing, wherever it is in the output" {
+  plain = each("", "hot\n", "hot\nh\n", "hot\nh\n-15\n\n", "hot\n\n2")
+  at = each(0..=plain.size)
+  escape = each(Escape.all)
+  expect parsed("{plain[..at]}{escape.text}{plain[at..]}") == parsed(plain)
+}
