@@ -29,8 +29,8 @@
 - A form is shown whole or not at all, and is never cut to fit. The old mark counts toward its room.
 - Items appear in the config's order, or once each in the order that the client names them. Between
   items of equal importance, the one on the left gets the room.
-- Colors and other escape sequences are dropped, as are control characters. A tab becomes a space,
-  and bytes that aren't UTF-8 become U+FFFD.
+- Colors and other escape sequences are dropped from every line, as are control characters. A
+  sequence ends with its line. A tab becomes a space, and bytes that aren't UTF-8 become U+FFFD.
 - A short form that's wider than the long one is ignored.
 - A run fails if it exits with a code other than 0, times out, prints more than three lines or a bad
   importance, or writes more than 64 KiB to either stream. It's next run at its interval or a poke.

@@ -9,28 +9,29 @@ pub table Malformed | message: Str {
 
 // Returns none if the command has nothing to show just now.
 pub fn parse(output: [u8]) -> Entry? {
-  text = output.utf8_lossy()
-  lines = text.lines()
-  if lines.find_last_where(line => not line.is_blank()) is some(last) and last >= 3 {
-    fail Malformed.too_many_lines
+  lines = visible_lines(output)
+  if lines.size > 3 { fail Malformed.too_many_lines }
+
+  importance = if lines.get(2) is some(line) {
+    line.text().trim().to_int() else fail Malformed.bad_importance
+  } else {
+    0
   }
 
-  importance = parse_importance(lines.get(2) else "")
-  long = try visible(lines.get(0) else "")
-  if visible(lines.get(1) else "") is some(short) and short.columns <= long.columns {
+  long = try lines.first()
+  if not long.is_visible() { return none }
+  if lines.get(1) is some(short) and short.is_visible() and short.columns <= long.columns {
     return Entry { long, short, importance }
   }
 
   Entry { long, short: long, importance }
 }
 
-fn parse_importance(line: Str) -> Int {
-  if line.is_blank() { return 0 }
-  line.trim().to_int() else fail Malformed.bad_importance
-}
-
-// Returns none if the line would leave no mark on the screen.
-pub fn visible(line: Str) -> Label? {
-  form = Label(line)
-  if form.is_visible() { form } else { none }
+// Returns the lines as they'd look on a screen, up to the last one that would leave a mark.
+pub fn visible_lines(output: [u8]) -> List<Label> {
+  text = output.utf8_lossy()
+  var lines = text.lines().map(line => Label(line))
+  last = lines.find_last_where(line => line.is_visible()) else return []
+  lines.truncate(last + 1)
+  lines
 }

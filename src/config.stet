@@ -1,8 +1,8 @@
 // The config file, which lists the commands.
 import json { Json }
 import time
-import ./answer
 import ./item { Pace }
+import ./label { Label }
 
 // A name goes in requests and names a lock file, so it has no spaces or slashes.
 pub type Name = Text
@@ -15,7 +15,7 @@ pub fn is_name(text: Str) -> Bool {
 }
 
 type Command = Text where not it.is_blank() and not it.has(0), "must be a shell command"
-type Mark = Text where answer.visible(it) is not none, "must be visible"
+type Mark = Text where Label(it).is_visible(), "must be visible"
 
 pub data Period { length: Duration }
 

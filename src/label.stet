@@ -83,14 +83,14 @@ pub fn Label.text(self) -> Text {
 type Scan = text | after_escape | in_control_sequence | in_string
 
 table next_state(state: Scan, c: Char) -> Scan {
-  _                    | '\u{1b}'   => :after_escape
-  :text                | _          => :text
-  :after_escape        | '['        => :in_control_sequence
-  :after_escape        | ']' or 'P' => :in_string
-  :after_escape        | ' '..='/'  => :after_escape
-  :after_escape        | _          => :text
-  :in_control_sequence | ' '..='?'  => :in_control_sequence
-  :in_control_sequence | _          => :text
-  :in_string           | '\u{7}'    => :text
-  :in_string           | _          => :in_string
+  _                    | '\u{1b}'                               => :after_escape
+  :text                | _                                      => :text
+  :after_escape        | '['                                    => :in_control_sequence
+  :after_escape        | ']' or 'P' or 'X' or '^' or '_' or 'k' => :in_string
+  :after_escape        | ' '..='/'                              => :after_escape
+  :after_escape        | _                                      => :text
+  :in_control_sequence | ' '..='?'                              => :in_control_sequence
+  :in_control_sequence | _                                      => :text
+  :in_string           | '\u{7}'                                => :text
+  :in_string           | _                                      => :in_string
 }

@@ -7,7 +7,6 @@ import ./answer
 import ./board { Board }
 import ./config { Source }
 import ./item { Outcome, Uptime }
-import ./label { Label }
 import ./survivors
 
 const max_output_bytes = 64 << 10
@@ -154,8 +153,7 @@ fn outcome_of(run: exec.RunResult) -> Outcome {
 }
 
 fn last_complaint(errors: [u8]) -> Text {
-  text = errors.utf8_lossy()
-  lines = text.lines()
-  line = lines.last_where(line => not line.is_blank()) else return ""
-  ": {Label(line).text()}"
+  lines = answer.visible_lines(errors)
+  line = lines.last() else return ""
+  ": {line.text()}"
 }

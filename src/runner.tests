@@ -38,6 +38,11 @@ test "each way to fail is told apart" {
   expect outcome_with(Script { runnable: false }) == :not_started("/bin/sh can't be run")
 }
 
+test "a complaint is reported even if its color is reset on the next line" {
+  expect outcome_with(Script { steps: [:stderr("\u{1b}[31mno card\n\u{1b}[0m")], code: 1 })
+    == :failed("it exited with 1: no card")
+}
+
 test "a command doesn't start while an earlier run holds its lock" {
   _lock = io.lock("lock")
   expect outcome_with(Script {}) == :not_started("an earlier run is still alive")
