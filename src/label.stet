@@ -1,6 +1,8 @@
 // Text that's safe to put on one line of a terminal, and the room that it takes there.
 import unicode
 
+const emoji_selector = '\u{fe0f}'
+
 // Terminals draw a joined emoji as one picture or as each of its parts, and only some let the emoji
 // selector widen the character before it. This counts the larger in both cases. It also makes a
 // line as wide as the sum of its pieces, whatever meets at their edges.
@@ -9,7 +11,7 @@ pub fn char_columns(c: Char) -> Size {
   claim result >= unicode.char_width(c)
 
   match c {
-    '\u{fe0f}' => 1  // the emoji selector
+    _ if c == emoji_selector => 1
     // The C library, which terminals follow, counts these as wider than Unicode's tables do. They
     // are the signs that are drawn around a number, and the circled numbers on black squares.
     '\u{600}'..='\u{605}' | '\u{6dd}' | '\u{70f}' | '\u{890}' | '\u{891}' | '\u{8e2}' => 1
@@ -63,7 +65,7 @@ pub fn Label.followed_by(take self, other: Label) -> Label {
 
 // Whether it would leave a mark on the screen.
 pub fn Label.is_visible(self) -> Bool {
-  @chars.any(c => unicode.char_width(c) > 0 and not c.is_space())
+  @chars.any(c => char_columns(c) > 0 and c != emoji_selector and not c.is_space())
 }
 
 pub fn Label.text(self) -> Text {

@@ -6,6 +6,7 @@ expect Label("\u{2764}\u{fe0f}").columns == 2
 expect Label("👩\u{200d}💻").columns == 4
 expect Label("\u{6dd}١").columns == 2  // The end of a verse, in Arabic
 expect Label("㉌").columns == 2
+expect Label("\u{6dd}").is_visible() and not Label("\u{fe0f}").is_visible()
 
 test "ordinary text is kept as it is" {
   text = each("", " a | b ", "東京 e\u{301} [31m", "👩\u{200d}💻")
