@@ -2,6 +2,7 @@
 """Shows $PROGRAM's line in a real tmux, with the settings that README.md gives."""
 import os
 import shutil
+import string
 import subprocess
 import sys
 from pathlib import Path
@@ -40,5 +41,9 @@ os.symlink("run", "statusline")
 here = os.getcwd()
 os.environ.update(PATH=f"{here}/path:{os.environ['PATH']}", XDG_RUNTIME_DIR=here, LC_ALL="C.UTF-8")
 
-text = "3 unread in #Help"
-assert (seen := shown(text)) == text, seen
+for text in [
+    "3 unread in #Help",
+    "".join(f"#{c}" for c in string.ascii_letters + string.digits + string.punctuation),
+    " ".join("#" * n + rest for n in (1, 2, 3) for rest in ("", "S", "{pid}", "[bold]", "(id)", "東")),
+]:
+    assert (seen := shown(text)) == text, seen
