@@ -87,6 +87,12 @@ fn run_once(source: Source, lock_path: Path) -> Outcome {
       }
   }
 
+  // There's no answer unless the command ran, and exited with 0.
+  claim if result is :answered(_) {
+    any exec.run returned run { run.status is :exited(0) }
+      or any exec.run failed e { e.result.status is :exited(0) }
+  }
+
   file = take_lock(lock_path) catch e {
     return :not_started(if e.reason is :busy { still_alive } else { "{e}" })
   }
