@@ -14,6 +14,14 @@
   outlives its run after it has both left the run's process group and closed its lock. The other is
   a run whose folder is deleted under it, as at logout, if a second daemon is then started. A control
   group for each item would cover both, but the daemon would then need systemd or root.
+- **Should an item with nothing to show say that its command is failing?** Here it doesn't, and only
+  `status` tells. So a warning that's blank while all is well stays blank if its command breaks. It
+  could show its name and the old mark instead.
+- **Does an answer's age count from the start of its run or the end?** Here it's the end, so what a
+  slow command read can be older than it looks by up to its timeout. Counting from the start would
+  keep marking any command that takes longer than its grace.
+- **How wide is a character of ambiguous width, such as ° or ①?** Here it's one column. A terminal
+  that's set to draw them as two gets a line that's too wide, and would need a setting.
 
 ## Rules that must always hold
 1. My line is never wider than I asked for.
