@@ -343,6 +343,7 @@ test "a printed line keeps the spec's rules, whatever two commands print" (
 test "no poke is lost, in any order of pokes, views and runs" {
   with_daemon(_ => {
     warm_up()
+    sim.set_max_delay(1s)  // The daemon rightly hangs up on a client that's held back for 5 s.
     simulate(only: [], () => {
       _ = tasks.map_index(3, n => {
         answers("mixer", "level {n}\n")
@@ -354,8 +355,7 @@ test "no poke is lost, in any order of pokes, views and runs" {
       expect send("poke volume\n") == "ok \n"
     })
 
-    // A simulation may resume a task seconds late. Nothing in this wait could make up for a lost
-    // poke.
+    // A simulation may resume a task late. Nothing in this wait could make up for a lost poke.
     sim.set_max_delay(0ms)
     wait(30s)
     expect line("80 volume") == "muted"
