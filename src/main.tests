@@ -410,3 +410,120 @@ test "a client never waits, at any point in a hung command's life or the daemon'
     }
   })
 }
+
+// A warning, which is blank while all is well, beside a clock that's always fresh.
+const warning_items = """
+  \{"items": [\{"name": "raid", "command": "disks"}, \{"name": "clock", "command": "date"}]}
+  """
+
+fn prints(output: Str) -> Script { Script { steps: [:stdout(output)] } }
+
+// Has the warning's command run once more, as this script.
+fn warning_runs(script: Script) {
+  Exec.register("/bin/sh", script, ["disks"])
+  expect run_command("poke raid") == CommandResult {}
+  warm_up()
+}
+
+test "a warning that fails shows its name if it was blank, and otherwise its text" {
+  with_config(warning_items, _ => {
+    answers("date", "14:05\n")
+    for (script, expected) in [
+      (prints(""), "14:05"),
+      (Script { code: 1 }, "raid? | 14:05"),
+      (prints(""), "14:05"),
+      (prints("md0 degraded\n"), "md0 degraded | 14:05"),
+      (Script { code: 1 }, "md0 degraded? | 14:05"),
+      (prints(""), "14:05"),
+      (Script { code: 1 }, "raid? | 14:05"),
+    ] {
+      warning_runs(script)
+      expect line("80") == expected
+    }
+  })
+}
+
+test "a blank warning that hangs shows its name once it's overdue" {
+  setup = """
+    \{"items": [
+      \{"name": "raid", "command": "disks", "interval": "1s", "timeout": "1m"},
+      \{"name": "clock", "command": "date"}
+    ]}
+    """
+  with_config(setup, _ => {
+    answers("date", "14:05\n")
+    answers("disks", "")
+    _ = line("80")
+    wait(500ms)
+    Exec.register("/bin/sh", Script { steps: [:sleep(24h)] }, ["disks"])
+    wait(2s)
+    expect line("80") == "14:05"
+    expect run_command("status").stdout == "raid: running, nothing to show\nclock: waiting, fresh\n"
+    wait(1s)
+    expect line("80") == "raid? | 14:05"
+    expect run_command("status").stdout == "raid: running, old\nclock: waiting, fresh\n"
+
+    // It stays there through several timeouts.
+    for _ in 0..10 {
+      wait(20s)
+      expect line("80") == "raid? | 14:05"
+    }
+  })
+}
+
+test "an item that has never answered shows its name once a run has failed" {
+  setup = """
+    \{"items": [
+      \{"name": "bat", "command": "sleep 1; exit 127"},
+      \{"name": "clock", "command": "date"}
+    ]}
+    """
+  with_config(setup, _ => {
+    answers("date", "14:05\n")
+    Exec.register("/bin/sh", Script { steps: [:sleep(1s)], code: 127 }, ["sleep 1; exit 127"])
+    _ = line("80")
+    wait(500ms)
+    expect line("80") == "14:05"
+    wait(1s)
+    expect line("80") == "bat? | 14:05"
+    expect line("80 clock") == "14:05"
+  })
+}
+
+test "a name has the importance that its blank answer gave, or else 0" {
+  with_config(warning_items, _ => {
+    warning_runs(prints("\n\n10\n"))
+    warning_runs(Script { code: 1 })
+    expect [17, 16, 13, 12, 5, 4].map(width => line("{width}"))
+      == ["raid? | Wed 14:05", "raid? | 14:05", "raid? | 14:05", "raid?", "raid?", ""]
+
+    warning_runs(prints(""))
+    warning_runs(Script { code: 1 })
+    expect [13, 12, 5].map(width => line("{width}")) == ["raid? | 14:05", "Wed 14:05", "14:05"]
+  })
+}
+
+test "a blank answer with no interval stays fresh, and a name needs room for the config's mark" {
+  with_config(`{"old_mark": " (old)", "items": [{"name": "raid", "command": "disks"}]}`, _ => {
+    warning_runs(prints(""))
+    wait(24h)
+    expect line("80 raid") == ""
+    warning_runs(Script { code: 1 })
+    expect line("10 raid") == "raid (old)"
+    expect line("9 raid") == ""
+  })
+}
+
+test "a blank answer grows old while nobody is viewing" {
+  setup = """
+    \{"idle_after": "1s", "items": [\{"name": "raid", "command": "disks", "interval": "1s"}]}
+    """
+  with_config(setup, _ => {
+    answers("disks", "")
+    warm_up()
+    wait(10s)
+    expect line("80 raid") == "raid?"
+    wait(500ms)
+    expect line("80 raid") == ""
+  })
+}
