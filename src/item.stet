@@ -164,10 +164,20 @@ pub spec fn Item.appears_as(self, entry: Entry, now: Uptime, old_mark: Label) ->
     }
 }
 
+spec fn is_marked(form: Label, mark: Label) -> Bool {
+  start = form.chars.size - mark.chars.size
+  start >= 0 and form.chars[start..] == mark.chars
+}
+
 // Returns the answer as it should appear, with the mark after each form if it's old.
 pub fn Item.entry(self, now: Uptime, old_mark: Label) -> Entry? {
   claim (result is none) == (@answer is none)
   claim if result is some(entry) { @appears_as(entry, now, old_mark) }
+
+  // Whatever it last said, a broken or overdue item never looks as if all is well.
+  claim if @problem is not none or (@answered_at is not none and @is_old(now)) {
+    result is some(entry) and is_marked(entry.long, old_mark) and is_marked(entry.short, old_mark)
+  }
 
   Entry { long, short, importance } = try @answer
   if not @is_old(now) { return @answer }

@@ -1,3 +1,5 @@
+import ./answer { parse }
+
 fn viewed_item(interval: Duration) -> Item {
   var item = Item(Pace { interval, timeout: 1m, grace: 2s, idle_after: 60s })
   item.view(0s)
@@ -91,7 +93,14 @@ test "a command that couldn't start is tried again soon" {
 }
 
 type Seconds = Int where 0 <= it <= 20
-type Step = view | poke | start | answer | fail_run | pass(Seconds)
+
+type Step =
+  | view
+  | poke
+  | start
+  | answer(is_blank: Bool)
+  | fail_run(has_started: Bool)
+  | pass(Seconds)
 
 // What someone who watched the item would know. It keeps every poke, where the item keeps a
 // deadline.
@@ -100,6 +109,7 @@ data History {
   started_at: Uptime? = none,
   is_running: Bool = false,
   answered_at: Uptime? = none,
+  has_text: Bool = false,  // in its last answer
   has_failed: Bool = false,
   pokes_before_start: List<Uptime> = [],  // that no run has answered yet
   pokes_since_start: List<Uptime> = [],
@@ -130,22 +140,29 @@ test "an item agrees with a plain history of what happened to it" (steps: List<S
       } else {
         expect not item.start(now)
       }
-      :answer => if seen.is_running {
-        item.finish(answered("a"), now)
+      :answer(is_blank) => if seen.is_running {
+        item.finish(:answered(parse(if is_blank { "" } else { "a" })), now)
+        seen.has_text = not is_blank
         seen.answered_at = seen.started_at.map(time => min(now, time + 5s))
         (seen.is_running, seen.has_failed) = (false, false)
         seen.pokes_before_start.clear()
       }
-      :fail_run => if seen.is_running {
-        item.finish(:failed("no"), now)
+      :fail_run(has_started) => if seen.is_running {
+        item.finish(if has_started { :failed("no") } else { :not_started("no") }, now)
         (seen.is_running, seen.has_failed) = (false, true)
       }
       :pass(seconds) => now += Duration.from_seconds(seconds)
     }
 
-    is_old = seen.has_failed
-      or (seen.answered_at is some(answered) and now - answered > interval + 2s)
-      or (seen.pokes_before_start + seen.pokes_since_start).any(poked => now - poked > 2s)
-    expect item.shown(now) == seen.answered_at.map(_ => if is_old { "a?" } else { "a" })
+    pokes = seen.pokes_before_start + seen.pokes_since_start
+    is_overdue = seen.answered_at is some(answered)
+      and (now - answered > interval + 2s or pokes.any(poked => now - poked > 2s))
+    if seen.has_failed or is_overdue {
+      expect item.shown(now) == if seen.has_text { "a?" } else { "raid?" }
+    } else {
+      expect item.shown(now) == if seen.has_text { "a" } else { none }
+    }
+
+    expect item.status(now).ends_with(", old") == (is_overdue and not seen.has_failed)
   }
 }

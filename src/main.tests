@@ -527,3 +527,30 @@ test "a blank answer grows old while nobody is viewing" {
     expect line("80 raid") == ""
   })
 }
+
+// The ways to be left without a new answer for a few seconds.
+type Breakage = exits | hangs | babbles | cannot_start
+
+table script_of(breakage: Breakage) -> Script {
+  :exits        => Script { code: 1 }
+  :hangs        => Script { steps: [:sleep(24h)] }
+  :babbles      => prints("a\nb\n99\nd\n")
+  :cannot_start => Script { runnable: false }
+}
+
+test "a blank warning takes no room until it breaks, and then competes for it like any item" (
+  importance: Importance,
+  width: Width,
+  breakage: Breakage,
+) {
+  with_config(warning_items, _ => {
+    answers("date", "14:05\n")
+    warning_runs(prints("\n\n{importance}\n"))
+    expect line("{width}") == if width >= 5 { "14:05" } else { "" }
+
+    warning_runs(script_of(breakage))
+    wait(2s)
+    choices: [Text] = ["raid? | 14:05", if importance >= 0 { "raid?" } else { "14:05" }]
+    expect line("{width}") == (choices.first_where(text => text.size <= width) else "")
+  })
+}
