@@ -14,9 +14,6 @@
   outlives its run after it has both left the run's process group and closed its lock. The other is
   a run whose folder is deleted under it, as at logout, if a second daemon is then started. A control
   group for each item would cover both, but the daemon would then need systemd or root.
-- **Should an item with nothing to show say that its command is failing?** Here it doesn't, and only
-  `status` tells. So a warning that's blank while all is well stays blank if its command breaks. It
-  could show its name and the old mark instead.
 - **Does an answer's age count from the start of its run or the end?** Here it's the end, so what a
   slow command read can be older than it looks by up to its timeout. Counting from the start would
   keep marking any command that takes longer than its grace.
@@ -29,9 +26,11 @@
 3. A more important item is never hidden while a less important one that takes as much room is shown.
 4. A hung command never makes me wait for my line.
 5. A command never runs twice at once.
-6. An old answer never passes for a fresh one.
+6. An old answer never passes for a fresh one, even when that answer was blank.
 7. A command that nobody is viewing isn't started.
 8. Another user can't read my line, run my commands, or pose as my daemon.
+9. An item whose fresh answer is blank takes no room at all.
+10. An item that appears by its name keeps to the same rules of width and importance as any other.
 
 ## Other rules
 - A form is shown whole or not at all, and is never cut to fit. The old mark counts toward its room.
@@ -43,7 +42,7 @@
 - A run fails if it exits with a code other than 0, times out, prints more than three lines or a bad
   importance, or writes more than 64 KiB to either stream. It's next run at its interval or a poke.
   A command that couldn't be started at all is tried again after a second.
-- An item that has never answered is left out of the line.
+- `status` says `nothing to show` of a fresh blank answer, and `old` of an overdue one.
 - Any number of pokes during a run cause one more run. A poke of an item that nobody is viewing
   takes effect when someone does.
 - A run is stopped by SIGTERM, and by SIGKILL a second later. Whatever a command leaves in the

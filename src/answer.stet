@@ -7,8 +7,10 @@ pub table Malformed | message: Str {
   too_many_lines    | "it printed more than three lines"
 }
 
-// Returns none if the command has nothing to show just now.
-pub fn parse(output: [u8]) -> Entry? {
+// A blank answer has nothing to show just now. Its importance counts once it's old.
+pub type Answer = text(Entry) | blank(importance: Int)
+
+pub fn parse(output: [u8]) -> Answer {
   lines = visible_lines(output)
   if lines.size > 3 { fail Malformed.too_many_lines }
 
@@ -18,13 +20,13 @@ pub fn parse(output: [u8]) -> Entry? {
     0
   }
 
-  long = try lines.first()
-  if not long.is_visible() { return none }
+  long = lines.first() else return :blank(importance)
+  if not long.is_visible() { return :blank(importance) }
   if lines.get(1) is some(short) and short.is_visible() and short.columns <= long.columns {
-    return Entry { long, short, importance }
+    return :text(Entry { long, short, importance })
   }
 
-  Entry { long, short: long, importance }
+  :text(Entry { long, short: long, importance })
 }
 
 // Returns the lines as they'd look on a screen, up to the last one that would leave a mark.

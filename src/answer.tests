@@ -1,5 +1,6 @@
 fn parsed(output: [u8]) -> (Text, Text, Int)? {
-  parse(output).map(entry => (entry.long.text(), entry.short.text(), entry.importance))
+  :text(entry) = parse(output) else return none
+  (entry.long.text(), entry.short.text(), entry.importance)
 }
 
 expect parsed("battery 9%\n9%\n80\n") == ("battery 9%", "9%", 80)
@@ -15,6 +16,12 @@ test "the long form stands in for a short one that's missing, blank or wider" {
 
 test "a blank first line means that there's nothing to show" {
   expect parsed(each("", "\n", " \t\nshort\n5\n", "\u{1b}[31m\u{200b}\n")) is none
+}
+
+test "a blank answer keeps its importance" {
+  expect parse(each("", "\n", "\n10\n")) == :blank(0)
+  expect parse(each("\n\n10", " \t\nshort\n10\n")) == :blank(10)
+  expect parse("\n\nhigh\n") fails Malformed.bad_importance
 }
 
 test "half of a character is replaced" {
@@ -49,8 +56,8 @@ table Escape       | text: Str {
 }
 
 test "an escape sequence changes nothing, wherever it is in the output" {
-  plain = each("", "hot\n", "hot\nh\n", "hot\nh\n-15\n\n", "hot\n\n2")
+  plain = each("", "hot\n", "hot\nh\n", "hot\nh\n-15\n\n", "hot\n\n2", "\n\n10")
   at = each(0..=plain.size)
   escape = each(Escape.all)
-  expect parsed("{plain[..at]}{escape.text}{plain[at..]}") == parsed(plain)
+  expect parse("{plain[..at]}{escape.text}{plain[at..]}") == parse(plain)
 }

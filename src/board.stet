@@ -15,11 +15,13 @@ pub type Items { by_name: Map<Text, Item>, old_mark: Label }
   // The mark can be seen, and nothing changes it.
   claim @old_mark.is_visible()
   claim every method except [named] { @old_mark == old @old_mark }
-  // No request makes an answer look fresher, or lets a running command start again.
+  // No request makes an answer look fresher, forgets a failure, or lets a running command start
+  // again.
   claim every method except [named, finish] {
     every name, was in old @by_name {
       @by_name.get(name) is some(item)
         and item.answer == was.answer
+        and item.problem == was.problem
         and (item.is_running or not was.is_running)
         and every time: Uptime { item.is_old(time) or not was.is_old(time) }
     }
@@ -45,11 +47,11 @@ pub fn Items.new(setup: Config) -> Items {
   }
 }
 
-// The entries are the answers of these items, in order, each marked if it's old.
+// The entries are these items as they should appear, in order, apart from those that are left out.
 spec fn Items.are_answers(self, entries: [Entry], names: [Text], now: Uptime) -> Bool {
-  answered = names.filter(name => @by_name.get(name) is some(item) and item.answer is not none)
-  entries.size == answered.size and every at, name in answered {
-    @by_name.get(name) is some(item) and item.appears_as(entries[at], now, @old_mark)
+  shown = names.filter(name => @by_name.get(name) is some(item) and not item.is_left_out(now))
+  entries.size == shown.size and every at, name in shown {
+    @by_name.get(name) is some(item) and item.appears_as(entries[at], name, now, @old_mark)
   }
 }
 
@@ -65,7 +67,7 @@ fn Items.asked_for(self, names: [Name]) -> List<Text> {
   if names.is_empty() { @by_name.keys() } else { Set<Text>.of(names).keys() }
 }
 
-// Counts as a view of these items, or of all of them if `names` is empty. Returns the answers of
+// Counts as a view of these items, or of all of them if `names` is empty. Returns the entries of
 // those that have something to show.
 fn Items.view(edit self, names: [Name], now: Uptime) -> List<Entry> fails UnknownItem {
   claim fails == names.any(name => not (old @by_name).has(name))
@@ -95,7 +97,7 @@ fn Items.view(edit self, names: [Name], now: Uptime) -> List<Entry> fails Unknow
 
     edit each_item = @named(name)
     each_item.view(now)
-    if each_item.entry(now, @old_mark) is some(entry) { entries.push(entry) }
+    if each_item.entry(name, now, @old_mark) is some(entry) { entries.push(entry) }
   }
 
   changed.wake_all()
@@ -136,7 +138,7 @@ fn Items.start(edit self, name: Str, now: Uptime) -> Bool {
 fn Items.finish(edit self, name: Str, take outcome: Outcome, now: Uptime) {
   claim @by_name.get(name) is some(item) and not item.is_running and match old outcome {
     :answered(answer) => item.answer == answer and item.answered_at is some(time) and time <= now
-    else => item.is_old(now)
+    else => item.is_old(now) and not item.is_left_out(now)
   }
 
   claim every other: Text {

@@ -8,7 +8,7 @@ fn three_items() -> Items {
   for name in names {
     expect items.start(name, 0s)
     answer = Entry { long: Label(name), short: Label(name), importance: 0 }
-    items.finish(name, :answered(answer), 0s)
+    items.finish(name, :answered(:text(answer)), 0s)
   }
 
   items
@@ -36,4 +36,12 @@ test "a request with an unknown name changes nothing" {
   expect items.poke(["a", "z"], 1s) fails UnknownItem { name: "z" }
   expect items.view(["a", "z"], 1s) fails UnknownItem { name: "z" }
   expect items == three_items()
+}
+
+test "any name appears as it's written" {
+  name: Name = each("a", "0", "_Raid-9", "z".repeat(100))
+  var items = Items(Config { items: [Source { name, command: "false" }] })
+  expect items.shown([], 0s) == "" and items.start(name, 0s)
+  items.finish(name, :failed("it exited with 1"), 0s)
+  expect items.shown([], 0s) == "{name}?"
 }

@@ -1,4 +1,5 @@
 // One item of the line: when its command runs, and whether its answer is old.
+import ./answer { Answer }
 import ./label { Label }
 import ./layout { Entry }
 
@@ -15,8 +16,8 @@ pub data Pace {
   idle_after: Duration,  // how long a view keeps the command running
 }
 
-// How a run ended. An answer of none means that there's nothing to show.
-pub type Outcome = answered(Entry?) | failed(Text) | not_started(Text)
+// How a run ended.
+pub type Outcome = answered(Answer) | failed(Text) | not_started(Text)
 
 pub type Item {
   pub readonly pace: Pace,
@@ -26,20 +27,21 @@ pub type Item {
   pub readonly viewed_at: Uptime? = none,
   // The first poke since the latest start. The run that's under way may have missed its cause.
   pub readonly poked_at: Uptime? = none,
-  pub readonly answer: Entry? = none,
+  pub readonly answer: Answer? = none,
   pub readonly answered_at: Uptime? = none,
   // When a new answer should have replaced this one.
   pub readonly expires_at: Uptime = forever,
   // Why the latest run gave no answer.
   pub readonly problem: Text? = none,
 }
-  claim if @answer is not none { @answered_at is not none }
+  claim (@answer is none) == (@answered_at is none)
   claim if @answered_at is some(time) { @expires_at <= time + @pace.interval }
   // No poke is forgotten until a run has started after it.
   claim if @poked_at is some(time) { @due_at <= time and @expires_at <= time }
-  // Only the end of a run changes the answer, takes the mark off, or lets another run start.
+  // Only the end of a run changes the answer or the problem, takes the mark off, or lets another
+  // run start.
   claim every method except [finish] {
-    @answer == old @answer and (@is_running or not old @is_running)
+    @answer == old @answer and @problem == old @problem and (@is_running or not old @is_running)
   }
   claim every method except [finish] {
     every time: Uptime { @is_old(time) or not (old self).is_old(time) }
@@ -58,7 +60,7 @@ pub fn Item.new(pace: Pace) -> Item {
   claim result.pace == pace and result.viewed_at is none and result.answer is none
 
   // It's waiting only for its first view.
-  claim not result.is_running and result.due_at == 0s
+  claim not result.is_running and result.due_at == 0s and result.problem is none
 
   Item { pace }
 }
@@ -152,16 +154,27 @@ pub fn Item.is_old(self, now: Uptime) -> Bool {
   @problem is not none or now > @expires_at + @pace.grace
 }
 
-// The entry is this item's answer, with the mark after each form if it's old and only then.
-pub spec fn Item.appears_as(self, entry: Entry, now: Uptime, old_mark: Label) -> Bool {
-  @answer is some(answer)
-    and if @is_old(now) {
-      entry.long.chars == answer.long.chars + old_mark.chars
-        and entry.short.chars == answer.short.chars + old_mark.chars
-        and entry.importance == answer.importance
-    } else {
-      entry == answer
-    }
+// It has nothing to say if its answer is blank and fresh, or if no run has ended yet.
+pub spec fn Item.is_left_out(self, now: Uptime) -> Bool {
+  match @answer {
+    some(:text(_)) => false
+    some(:blank(_)) => not @is_old(now)
+    none => @problem is none
+  }
+}
+
+// The entry is this item's text, with the mark after each form if it's old and only then. If it has
+// no text, both forms are its name and the mark.
+pub spec fn Item.appears_as(self, entry: Entry, name: Str, now: Uptime, old_mark: Label) -> Bool {
+  match @answer {
+    some(:text(said)) if not @is_old(now) => entry == said
+    some(:text(said)) => entry.long.chars == said.long.chars + old_mark.chars
+      and entry.short.chars == said.short.chars + old_mark.chars
+      and entry.importance == said.importance
+    else => entry.long.chars == Label(name).chars + old_mark.chars
+      and entry.short == entry.long
+      and entry.importance == if @answer is some(:blank(given)) { given } else { 0 }
+  }
 }
 
 spec fn is_marked(form: Label, mark: Label) -> Bool {
@@ -169,18 +182,31 @@ spec fn is_marked(form: Label, mark: Label) -> Bool {
   start >= 0 and form.chars[start..] == mark.chars
 }
 
-// Returns the answer as it should appear, with the mark after each form if it's old.
-pub fn Item.entry(self, now: Uptime, old_mark: Label) -> Entry? {
-  claim (result is none) == (@answer is none)
-  claim if result is some(entry) { @appears_as(entry, now, old_mark) }
+// Returns the item as it should appear. If it's old but has no text to mark, its name stands in.
+pub fn Item.entry(self, name: Str, now: Uptime, old_mark: Label) -> Entry? {
+  claim (result is none) == @is_left_out(now)
+  claim if result is some(entry) { @appears_as(entry, name, now, old_mark) }
 
   // Whatever it last said, a broken or overdue item never looks as if all is well.
   claim if @problem is not none or (@answered_at is not none and @is_old(now)) {
     result is some(entry) and is_marked(entry.long, old_mark) and is_marked(entry.short, old_mark)
   }
 
-  Entry { long, short, importance } = try @answer
-  if not @is_old(now) { return @answer }
+  match @answer {
+    some(:text(said)) => if @is_old(now) { marked(said, old_mark) } else { said }
+    some(:blank(importance)) if @is_old(now) => marked(name_entry(name, importance), old_mark)
+    none if @problem is not none => marked(name_entry(name, 0), old_mark)
+    else => none
+  }
+}
+
+fn name_entry(name: Str, importance: Int) -> Entry {
+  form = Label(name)
+  Entry { long: form, short: form, importance }
+}
+
+fn marked(take entry: Entry, old_mark: Label) -> Entry {
+  Entry { long, short, importance } = take entry
   Entry { long: long.followed_by(old_mark), short: short.followed_by(old_mark), importance }
 }
 
@@ -196,6 +222,6 @@ pub fn Item.status(self, now: Uptime) -> Text {
 
   if @problem is some(problem) { return "{activity}, failed: {problem}" }
   if @answered_at is none { return "{activity}, no answer yet" }
-  if @answer is none { return "{activity}, nothing to show" }
-  if @is_old(now) { "{activity}, old" } else { "{activity}, fresh" }
+  if @is_old(now) { return "{activity}, old" }
+  if @answer is some(:blank(_)) { "{activity}, nothing to show" } else { "{activity}, fresh" }
 }

@@ -1,14 +1,10 @@
-import ./answer { parse }
-
 fn viewed_item(interval: Duration) -> Item {
   var item = Item(Pace { interval, timeout: 1m, grace: 2s, idle_after: 60s })
   item.view(0s)
   item
 }
 
-fn answered(text: Str) -> Outcome {
-  :answered(Entry { long: Label(text), short: Label(text), importance: 0 })
-}
+fn answered(text: Str) -> Outcome { :answered(answer.parse(text)) }
 
 fn Item.run(edit self, from: Uptime, to: Uptime, outcome: Outcome) {
   expect @start(from)
@@ -16,7 +12,7 @@ fn Item.run(edit self, from: Uptime, to: Uptime, outcome: Outcome) {
 }
 
 fn Item.shown(self, now: Uptime) -> Text? {
-  @entry(now, Label("?")).map(entry => entry.long.text())
+  @entry("raid", now, Label("?")).map(entry => entry.long.text())
 }
 
 test "an interval runs from one start to the next, and runs never overlap" {
@@ -81,7 +77,7 @@ test "a failure keeps the last answer, and marks it until the next one" {
   expect not item.start(19s)
   item.run(20s, 20s, answered("b"))
   expect item.shown(20s) == "b"
-  item.run(30s, 30s, :answered(none))
+  item.run(30s, 30s, answered(""))
   expect item.shown(30s) is none
 }
 
@@ -90,6 +86,19 @@ test "a command that couldn't start is tried again soon" {
   item.run(0s, 0s, :not_started("no processes left"))
   expect not item.start(999ms)
   expect item.start(1s)
+}
+
+test "an item that has never answered is left out until a run fails, even if a poke is overdue" {
+  var item = viewed_item(10s)
+  item.poke(0s)
+  expect item.start(0s)
+  expect item.shown(30s) is none
+  item.finish(each(:failed("it timed out"), :not_started("no processes left")), 30s)
+  expect item.shown(30s) == "raid?"
+  expect item.start(31s)
+  expect item.shown(31s) == "raid?"
+  item.finish(answered(""), 32s)
+  expect item.shown(32s) is none
 }
 
 type Seconds = Int where 0 <= it <= 20
@@ -111,6 +120,7 @@ data History {
   answered_at: Uptime? = none,
   has_text: Bool = false,  // in its last answer
   has_failed: Bool = false,
+  failed_to_start_at: Uptime? = none,     // if that's how the latest run ended
   pokes_before_start: List<Uptime> = [],  // that no run has answered yet
   pokes_since_start: List<Uptime> = [],
 }
@@ -120,8 +130,10 @@ test "an item agrees with a plain history of what happened to it" (steps: List<S
   var item = Item(Pace { interval, timeout: 5s, grace: 2s, idle_after: 30s })
   var seen = History {}, now = 1h
   for step in steps {
-    is_due = not seen.pokes_since_start.is_empty()
-      or (seen.started_at.map(time => now - time >= interval) else true)
+    is_its_turn = seen.failed_to_start_at.map(time => now - time >= 1s)
+      else seen.started_at.map(time => now - time >= interval)
+      else true
+    is_due = is_its_turn or not seen.pokes_since_start.is_empty()
     is_viewed = seen.viewed_at is some(time) and now - time <= 30s
     match step {
       :view => {
@@ -135,13 +147,14 @@ test "an item agrees with a plain history of what happened to it" (steps: List<S
       :start => if is_due and is_viewed and not seen.is_running {
         expect item.start(now)
         seen.started_at = now
+        seen.failed_to_start_at = none
         seen.is_running = true
         seen.pokes_before_start.append(replace(edit seen.pokes_since_start, []))
       } else {
         expect not item.start(now)
       }
       :answer(is_blank) => if seen.is_running {
-        item.finish(:answered(parse(if is_blank { "" } else { "a" })), now)
+        item.finish(answered(if is_blank { "" } else { "a" }), now)
         seen.has_text = not is_blank
         seen.answered_at = seen.started_at.map(time => min(now, time + 5s))
         (seen.is_running, seen.has_failed) = (false, false)
@@ -150,6 +163,7 @@ test "an item agrees with a plain history of what happened to it" (steps: List<S
       :fail_run(has_started) => if seen.is_running {
         item.finish(if has_started { :failed("no") } else { :not_started("no") }, now)
         (seen.is_running, seen.has_failed) = (false, true)
+        if not has_started { seen.failed_to_start_at = now }
       }
       :pass(seconds) => now += Duration.from_seconds(seconds)
     }

@@ -21,7 +21,7 @@ fn outcome_with(script: Script) -> Outcome {
 }
 
 test "a command's answer is read if it succeeds" {
-  expect outcome_with(Script { steps: [:stdout("a\nb\n7\n")] }) is :answered(some(entry))
+  expect outcome_with(Script { steps: [:stdout("a\nb\n7\n")] }) is :answered(:text(entry))
     and entry.importance == 7
   expect Exec.calls == [["/bin/sh", "-c", survivors.note_and_run, "sh", "date"]]
 }

@@ -81,7 +81,7 @@ wait_for reports 'tidy: .*timed out'
 test -e tidied
 
 echo "A flood of output and a process that's left behind are both stopped."
-wait_for shows forked 80 flood forks
+wait_for shows 'flood? | forked' 80 flood forks
 wait_for reports 'flood: .*printed more than'
 is_gone "$(cat forks.pid)"
 
