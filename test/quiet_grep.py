@@ -1,0 +1,38 @@
+#!/usr/bin/env python3
+"""Runs README.md's two grep commands in $PROGRAM. Each warns, is blank and breaks in turn."""
+import json
+import os
+import re
+from pathlib import Path
+
+from harness import ask, daemon, wait_for
+
+readme = (Path(__file__).parent.parent / "README.md").read_text(encoding="utf-8")
+[config] = [block for block in re.findall("```json(.*?)```", readme, re.S) if "grep" in block]
+backup, raid = Path("backup.state"), Path("raid.state")
+os.environ["HOME"] = os.getcwd()
+
+
+def run_both(status):
+    ask("poke backup raid")
+    ask("line 80")
+    wait_for(lambda: ask("status").count(f"waiting, {status}") == 2)
+
+
+with daemon(json.loads(config)["items"]):
+    backup.write_text("backup failed\n")
+    raid.write_text("md0 degraded\nmd1 degraded\n")
+    run_both("fresh")
+    assert ask("line 80") == "ok backup failed | md0 degraded\n"
+    assert ask("line 13") == "ok md0 degraded\n"
+
+    backup.write_text("done\n")
+    raid.write_text("md0 clean\n")
+    run_both("nothing to show")
+    assert ask("line 80") == "ok \n"
+
+    backup.unlink()
+    raid.unlink()
+    run_both("failed")
+    assert ask("line 80") == "ok backup? | raid?\n"
+    assert ask("line 7") == "ok raid?\n"
