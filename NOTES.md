@@ -1,36 +1,20 @@
 # Notes
 
 ## Open questions about the spec
-- **Does "stops running commands that nobody is viewing" kill a run that's under way?** Here it
-  doesn't: no new run starts, and the current one ends by itself or at its timeout. Killing it would
-  leave a client that asks rarely with no answer from a slow command, ever.
-- **Is an item that's hidden for lack of room being viewed?** Here it is, if a client asked for it.
-  Otherwise a hidden battery item could never report that it has become important.
-- **How wide is an emoji that's made of several characters?** Terminals disagree, so here it counts
-  as the most that any of them draws: the sum of its parts. The line may come out a little short.
-- **Are two items with the same command one command?** Here they aren't. Each item has its own lock,
-  so the two may run at once.
-- **How far must "never runs twice at once" reach?** Here it misses two cases. One is a process that
-  outlives its run after it has both left the run's process group and closed its lock. The other is
-  a run whose folder is deleted under it, as at logout, if a second daemon is then started. A control
-  group for each item would cover both, but the daemon would then need systemd or root.
-- **Does an answer's age count from the start of its run or the end?** Here it's the end, so what a
-  slow command read can be older than it looks by up to its timeout. Counting from the start would
-  keep marking any command that takes longer than its grace.
-- **How wide is a character of ambiguous width, such as ° or ①?** Here it's one column. A terminal
-  that's set to draw them as two gets a line that's too wide, and would need a setting.
+None.
 
 ## Rules that must always hold
 1. My line is never wider than I asked for.
 2. My line never has part of a character in it, or anything that would move my cursor.
 3. A more important item is never hidden while a less important one that takes as much room is shown.
 4. A hung command never makes me wait for my line.
-5. A command never runs twice at once.
+5. A command never runs twice at once, apart from the two cases in README.md's limits.
 6. An old answer never passes for a fresh one, even when that answer was blank.
 7. A command that nobody is viewing isn't started.
 8. Another user can't read my line, run my commands, or pose as my daemon.
 9. An item whose fresh answer is blank takes no room at all.
 10. An item that appears by its name keeps to the same rules of width and importance as any other.
+11. The program needs neither systemd nor root.
 
 ## Other rules
 - A form is shown whole or not at all, and is never cut to fit. The old mark counts toward its room.
@@ -38,11 +22,16 @@
   items of equal importance, the one on the left gets the room.
 - Colors and other escape sequences are dropped from every line, as are control characters. A
   sequence ends with its line. A tab becomes a space, and bytes that aren't UTF-8 become U+FFFD.
+- A joined emoji is as wide as the sum of its parts, so the line may come out a little short. A
+  character of ambiguous width takes one column.
 - A short form that's wider than the long one is ignored.
 - A run fails if it exits with a code other than 0, times out, prints more than three lines or a bad
   importance, or writes more than 64 KiB to either stream. It's next run at its interval or a poke.
   A command that couldn't be started at all is tried again after a second.
 - `status` says `nothing to show` of a fresh blank answer, and `old` of an overdue one.
+- An item that's hidden for lack of room counts as viewed, if a client asked for it.
+- A run that's under way isn't killed when its viewers leave. It ends by itself or at its timeout.
+- Two items with the same command are two commands, and may run at once.
 - Any number of pokes during a run cause one more run. A poke of an item that nobody is viewing
   takes effect when someone does.
 - A run is stopped by SIGTERM, and by SIGKILL a second later. Whatever a command leaves in the
