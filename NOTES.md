@@ -1,20 +1,26 @@
 # Notes
 
 ## Open questions about the spec
-None.
+- Should `poke NAME --in ''` poke every directory, or none? The ticket says that an empty DIR means
+  no directory, but only of `line`. For now it's the same as leaving `--in` out, so it pokes them all.
 
 ## Rules that must always hold
 1. My line is never wider than I asked for.
 2. My line never has part of a character in it, or anything that would move my cursor.
 3. A more important item is never hidden while a less important one that takes as much room is shown.
-4. A hung command never makes me wait for my line.
-5. A command never runs twice at once, apart from the two cases in README.md's limits.
+4. A hung command or directory never makes me wait for my line, or holds up another directory's runs.
+5. A command never runs twice at once in one directory, even if that directory was forgotten or the
+   daemon restarted, apart from README.md's limits.
 6. An old answer never passes for a fresh one, even when that answer was blank.
-7. A command that nobody is viewing isn't started.
+7. A command that nobody is viewing isn't started. A view in one directory keeps no other running.
 8. Another user can't read my line, run my commands, or pose as my daemon.
 9. An item whose fresh answer is blank takes no room at all.
 10. An item that appears by its name keeps to the same rules of width and importance as any other.
 11. The program needs neither systemd nor root.
+12. My line never shows an answer that was given for another directory.
+13. A per-directory command runs in the directory that was asked for, or not at all.
+14. No part of a directory's name is ever run as code, by the program or by README.md's settings.
+15. Neither the daemon's memory nor its folder grows with the number of directories that I've visited.
 
 ## Other rules
 - A form is shown whole or not at all, and is never cut to fit. The old mark counts toward its room.
@@ -31,20 +37,31 @@ None.
 - `status` says `nothing to show` of a fresh blank answer, and `old` of an overdue one.
 - An item that's hidden for lack of room counts as viewed, if a client asked for it.
 - A run that's under way isn't killed when its viewers leave. It ends by itself or at its timeout.
-- Two items with the same command are two commands, and may run at once.
+- Two items with the same command are two commands, and may run at once. So are an item before and
+  after a restart that changes its name or its `per_directory`.
 - Any number of pokes during a run cause one more run. A poke of an item that nobody is viewing
   takes effect when someone does.
 - A run is stopped by SIGTERM, and by SIGKILL a second later. Whatever a command leaves in the
   background is killed when it exits. If a process can't be killed, its item isn't run until it has
   ended, and its group gets a SIGURG each time that's checked.
-- Commands get the daemon's working folder and environment, apart from variables that begin with
-  `STET_`, and no input.
+- Commands get the daemon's environment, apart from variables that begin with `STET_`, and no input.
+  An ordinary one gets the daemon's working folder too.
+- A directory is entered as the system resolves it, so `..` after a link leads to the parent of the
+  link's target. One that can't be entered fails the run, and is next tried at the interval or a poke.
+- A client's working directory is the one with links resolved, and not `$PWD`. If that's over 4,095
+  bytes, the client can't name it.
+- The 4,095 bytes of a directory count after `%` is decoded, and before needless parts are dropped.
+  On the socket, hex digits may be in either case, and only `%` and whitespace have to be escaped.
+- A bad directory is refused even if the request names only ordinary items. A poke of an ordinary
+  item takes effect whatever directory it names.
+- A run counts as under way, so that its directory can't be forgotten, while it waits for its lock
+  and while it's being killed.
 - An answer's age counts from the end of its run, and includes time that the machine spends
   suspended. If a suspension makes a run outlast its timeout, the age counts from that timeout.
 - The config is read once, at the start. A name is 1 to 100 letters, digits, `_` or `-`, and doesn't
   begin with `-`.
 - The daemon won't start if another uses its folder, or if the hard limit on open files is below 100
-  plus 10 for each item.
+  plus 10 for each ordinary item and 320 for each per-directory one.
 - Once it has been told to stop, the daemon refuses clients while it ends its commands.
 - The daemon hangs up on a client that takes over 5 s, or sends a request of over 1 MiB.
 - A client exits with 1 if the daemon hasn't answered in 2 s, and with 2 if its request is refused.
