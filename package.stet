@@ -7,6 +7,8 @@ limits src/main.stet
   may edit $--folder, $XDG_RUNTIME_DIR/statusline, $HOME/.local/state/statusline
   may read $--config, $XDG_CONFIG_HOME/statusline/config.json, $HOME/.config/statusline/config.json
   may read /proc
+  // A client asks for the name of its working directory, and reads nothing in it.
+  may read .
   may run /bin/sh -c *
   only src/runner, src/survivors may use programs
   only src/runner may use Exec, exec.any_program

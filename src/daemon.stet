@@ -7,9 +7,10 @@ import tasks
 import unix
 import ./board { Board, Items }
 import ./config { Config }
+import ./directory { BadDirectory }
 import ./label { Label }
 import ./layout { Entry }
-import ./protocol { Reply, Request }
+import ./protocol { BadRequest, Reply, Request }
 import ./runner { uptime }
 
 // How long a client has to send its request and read the reply.
@@ -102,7 +103,7 @@ fn reply_to(line: [u8], separator: Label) -> Reply uses Board, Process.read_cloc
 
   // A request for a line gets a fair one, of the width and the items that it names. It's only
   // refused if one of those is unknown.
-  claim if protocol.parse_request(line) returns :line(width, names) {
+  claim if protocol.parse_request(line) returns :line(width, names, _) {
     match result {
       :ok(text) => any Board.view(viewed, _) returned entries {
         viewed == names and is_fair_text(text, entries, separator, width)
@@ -113,19 +114,26 @@ fn reply_to(line: [u8], separator: Label) -> Reply uses Board, Process.read_cloc
 
   // No other request counts as a view, and a poke always reaches the board.
   claim before Board.view(viewed, _) {
-    protocol.parse_request(line) returns :line(_, names) and viewed == names
+    protocol.parse_request(line) returns :line(_, names, _) and viewed == names
   }
 
-  claim if protocol.parse_request(line) returns :poke(names) { Board.poke(names, _) called }
+  claim if protocol.parse_request(line) returns :poke(names, _) { Board.poke(names, _) called }
 
-  request = protocol.parse_request(line) catch e { return :error(e.message) }
+  request = protocol.parse_request(line) catch e {
+    return match e {
+      BadRequest(problem) => :error(problem.message)
+      BadDirectory(problem) => :error(problem.message)
+    }
+  }
+
   carry_out(request, separator) catch e { :error("no item is named {e.name}") }
 }
 
 fn carry_out(request: Request, separator: Label) -> Reply {
   match request {
-    :line(width, names) => :ok(layout.compose(Board.view(names, uptime()), separator, width).text())
-    :poke(names) => {
+    :line(width, names, _) =>
+      :ok(layout.compose(Board.view(names, uptime()), separator, width).text())
+    :poke(names, _) => {
       Board.poke(names, uptime())
       :ok("")
     }

@@ -1,6 +1,6 @@
 // statusline serve
-// statusline line WIDTH [NAME...]
-// statusline poke NAME...
+// statusline line WIDTH [NAME...] [--in DIR]
+// statusline poke NAME... [--in DIR]
 // statusline status
 //
 // Runs small status commands, each at its own pace, and fits their latest answers into a line.
@@ -15,6 +15,7 @@ import ./board { Board }
 import ./client
 import ./config { Config, Name }
 import ./daemon
+import ./directory { BadDirectory, Directory }
 import ./protocol { Request }
 import ./runner
 
@@ -34,10 +35,10 @@ data Options {
 }
 
 type Action =
-  | serve(Serve)                          // run the daemon
-  | line(width: Size, names: List<Name>)  // print a line of these items, or of all of them
-  | poke(names: SomeNames)                // run these items' commands again
-  | status                                // say what each item is doing, and why it last failed
+  | serve(Serve)  // run the daemon
+  | line(width: Size, names: List<Name>, Line)  // print a line of these items, or of all of them
+  | poke(names: SomeNames, Poke)  // run these items' commands again
+  | status  // say what each item is doing, and why it last failed
 
 type SomeNames = List<Name> where it.size > 0
 
@@ -45,8 +46,18 @@ data Serve {
   config: cli.File?,  // the list of commands, if not ~/.config/statusline/config.json
 }
 
+data Line {
+  directory: Text?,  // the directory that the line is for, if not this one
+}
+
+data Poke {
+  directory: Text?,  // the directory to run them in, if not every one that's remembered
+}
+
 Options is cli.Cli { folder as "--folder FOLDER", action as "COMMAND" }
 Serve is cli.Cli { config as "--config FILE" }
+Line is cli.Cli { directory as "--in DIR" }
+Poke is cli.Cli { directory as "--in DIR" }
 
 // After a signal, how long the daemon has to stop its commands.
 const shutdown_time = 5s
@@ -63,6 +74,20 @@ fn config_file(given: cli.File?) -> Path {
     else settings.path("XDG_CONFIG_HOME/statusline/config.json")
     else settings.path("HOME/.config/statusline/config.json")
     else fail settings.invalid("HOME", "it isn't set, so pass --config")
+}
+
+// An empty argument means no directory.
+fn directory_of(argument: Str) -> Directory? {
+  if argument.is_empty() { none } else { Directory(system.raw_name_bytes(argument)) }
+}
+
+// A client that can't name its directory, as when that has been deleted, still gets a line.
+fn working_directory() -> Directory? {
+  directory_of(io.real_path(".")) catch _ { none }
+}
+
+fn line_directory(options: Line) -> Directory? {
+  if options.directory is some(argument) { directory_of(argument) } else { working_directory() }
 }
 
 fn serve(folder: Path, options: Serve) -> u8 {
@@ -92,27 +117,40 @@ fn ask(folder: Path, request: Request) -> u8 {
   }
 
   match reply {
-    :ok(text) => if request is not :poke(_) { Console.print(text) }
+    :ok(text) => if request is not :poke(_, _) { Console.print(text) }
     :error(message) => return io.report(2, "statusline: {system.unquoted_line(message)}")
   }
 
   0
 }
 
+fn refuse(problem: BadDirectory) -> u8 {
+  io.report(2, "statusline: {system.unquoted_line(problem.message)}")
+}
+
 fn main() -> u8 {
-  // A client asks for the width and the items on its command line.
+  // A client asks for the width, the items and the directory on its command line.
   claim before client.ask(_, request) {
     any cli.read<Options>(_, _, _, _, _) returned options {
-      if options.action is :line(width, names) { request == :line(width, names) }
+      if options.action is :line(width, names, given) {
+        request is :line(asked_width, asked_names, directory)
+          and asked_width == width
+          and asked_names == names
+          and line_directory(given) returned directory
+      }
     }
   }
 
   options = cli.read<Options>("statusline") catch e { return cli.report(e) }
   folder = socket_folder(options.folder) catch e { return settings.report(e) }
-  match options.action {
-    :serve(serve_options) => serve(folder, serve_options)
-    :line(width, names) => ask(folder, :line(width, names))
-    :poke(names) => ask(folder, :poke(names))
-    :status => ask(folder, :status)
+  request: Request = match options.action {
+    :serve(serve_options) => return serve(folder, serve_options)
+    :line(width, names, given) =>
+      :line(width, names, line_directory(given) catch e { return refuse(e) })
+    :poke(names, given) =>
+      :poke(names, directory_of(given.directory else "") catch e { return refuse(e) })
+    :status => :status
   }
+
+  ask(folder, request)
 }

@@ -554,3 +554,30 @@ test "a blank warning takes no room until it breaks, and then competes for it li
     expect line("{width}") == (choices.first_where(text => text.size <= width) else "")
   })
 }
+
+test "an ordinary item ignores the directory" {
+  with_daemon(_ => {
+    warm_up()
+    expect line("80 volume --in {each("/w/a", "''")}") == "volume 40%"
+    expect send("line 80 volume /w/b\n") == "ok volume 40%\n"
+    expect runs_of("mixer") == 1
+
+    expect run_command("poke volume --in /w/c") == CommandResult {}
+    wait(1s)
+    expect runs_of("mixer") == 2
+  })
+}
+
+test "a bad directory is refused, and nothing runs" {
+  with_daemon(_ => {
+    verb = each("line 80", "poke volume")
+    expect run_command("{verb} --in w/a")
+      == CommandResult { exit_code: 2, stderr: "statusline: a directory must begin with /\n" }
+    expect run_command("{verb} --in /{"a".repeat(4095)}").exit_code == 2
+    expect send("{verb} /w/a%2\n")
+      == "error a % in a directory must be followed by two hex digits\n"
+    expect send("{verb} /w/a%00\n") == "error a directory can't have a zero byte\n"
+    wait(1s)
+    expect Exec.calls.is_empty()
+  })
+}
