@@ -1,11 +1,15 @@
 // Runs one item's command, over and over, in a task of its own.
+import codec
 import exec
 import io
+import sha256
+import system
 import tasks
 import unix
 import ./answer
 import ./board { Board }
 import ./config { Source }
+import ./directory { Directory }
 import ./item { Outcome, Uptime }
 import ./survivors
 
@@ -20,6 +24,15 @@ const lock_wait = 500ms
 
 const still_alive = "an earlier run is still alive"
 
+// A shell script that becomes the shell that runs the command in $1, in the directory $2 if there
+// is one. That can hang, so it's entered here and not by the daemon, and only once the note is
+// left.
+const launcher = """
+  {survivors.leave_note}
+  if [ $# = 2 ]; then cd -P -- "$2" || exit; fi
+  exec /bin/sh -c -- "$1"
+  """
+
 // Unlike the monotonic clock, this one runs while a laptop sleeps, so its answers are old when it
 // wakes. Unlike the wall clock, it can't be set back.
 pub fn uptime() -> Uptime {
@@ -33,9 +46,9 @@ pub fn keep_running(source: Source, locks: Path) {
   claim before exec.start(_, _) { last Board.start(name: source.name) returned true }
 
   // Each clearance is for one run, under this item's own lock, and the board hears how it ended.
-  claim before run_once(given, path) {
+  claim before run_once(given, _, path) {
     given == source
-      and path == lock_of(source, locks)
+      and path == lock_of(source, none, locks)
       and Board.start.calls.count(call => call.result == true) == run_once.calls.size + 1
   }
 
@@ -56,24 +69,44 @@ pub fn keep_running(source: Source, locks: Path) {
     timeout = if due_in > 0s { due_in } else { forever }
     is_ready = board.changed.wait_until(timeout, () => Board.is_ready(name, uptime()))
     if is_ready and Board.start(name, uptime()) {
-      outcome = run_once(source, lock_of(source, locks))
+      outcome = run_once(source, none, lock_of(source, none, locks))
       Board.finish(name, outcome, uptime())
     }
   }
 }
 
-fn lock_of(source: Source, locks: Path) -> Path { "{locks}/{source.name}" }
+// A directory's path may be too long for a file's name, so its hash stands in.
+fn lock_of(source: Source, directory: Directory?, locks: Path) -> Path {
+  some(entered) = directory else return "{locks}/{source.name}"
+  "{locks}/{source.name}.{codec.hex(sha256.sha256(entered.path))}"
+}
+
+// The directory is an argument of its own, so no part of its name is read as code.
+fn shell_arguments(source: Source, directory: Directory?) -> List<Text> {
+  claim result.size == if directory is none { 4 } else { 5 }
+  claim result[0] == "-c" and result[1] == launcher and result[3] == source.command
+  claim if directory is some(entered) { result[4] == system.escaped_name(entered.path) }
+
+  var arguments: List<Text> = ["-c", launcher, "sh", source.command]
+  if directory is some(entered) { arguments.push(system.decode_file_name(entered.path)) }
+  arguments
+}
 
 // A run can outlive our attempt to kill it, as on a dead network disk, and can outlive the daemon
 // too. So each run inherits a lock on its item's file, which the system releases only when the last
 // process that has it open is gone. The others are found by their process group.
-fn run_once(source: Source, lock_path: Path) -> Outcome {
+fn run_once(source: Source, directory: Directory?, lock_path: Path) -> Outcome {
   claim before exec.start(_, _) { io.File.lock returned _ }
   claim before exec.start(_, _) {
     any take_lock(_) returned file { last survivors.remain(file) returned false }
   }
 
   claim exec.start.calls.size <= 1
+
+  // The shell gets a fixed script, the config's command and the directory, and nothing else.
+  claim before exec.run(command, _, _, _, _, _) {
+    command == exec.any_program("/bin/sh", shell_arguments(source, directory))
+  }
 
   // The run inherits the file that was locked, and has the config's time limit.
   claim before exec.run(_, options, timeout, _, _, _) {
@@ -113,7 +146,7 @@ fn run_once(source: Source, lock_path: Path) -> Outcome {
   }
 
   result = exec.run(
-    exec.any_program("/bin/sh", ["-c", survivors.note_and_run, "sh", source.command]),
+    exec.any_program("/bin/sh", shell_arguments(source, directory)),
     options,
     timeout: source.timeout.length,
     max_output_bytes: max_output_bytes,

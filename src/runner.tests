@@ -17,13 +17,13 @@ with Fs, Disk, Disks, FileInfo, FileControl = FakeDisk.new(),
 
 fn outcome_with(script: Script) -> Outcome {
   Exec.register("/bin/sh", script)
-  run_once(clock_source, "lock")
+  run_once(clock_source, none, "lock")
 }
 
 test "a command's answer is read if it succeeds" {
   expect outcome_with(Script { steps: [:stdout("a\nb\n7\n")] }) is :answered(:text(entry))
     and entry.importance == 7
-  expect Exec.calls == [["/bin/sh", "-c", survivors.note_and_run, "sh", "date"]]
+  expect Exec.calls == [["/bin/sh", "-c", launcher, "sh", "date"]]
 }
 
 test "each way to fail is told apart" {
@@ -47,6 +47,29 @@ test "a command doesn't start while an earlier run holds its lock" {
   _lock = io.lock("lock")
   expect outcome_with(Script {}) == :not_started("an earlier run is still alive")
   expect Exec.calls.is_empty()
+}
+
+test "a directory is passed to the shell as an argument of its own" {
+  Exec.register("/bin/sh", Script {})
+  expect run_once(clock_source, Directory("/w/$(touch x)'"), "lock") is :answered(_)
+  expect Exec.calls == [["/bin/sh", "-c", launcher, "sh", "date", "/w/$(touch x)'"]]
+  expect Exec.start_settings[0].folder is none  // Or the daemon would wait for a dead disk.
+}
+
+test "a run that's alive in one directory holds back only that item, in that directory" {
+  Exec.register("/bin/sh", Script {})
+  io.make_folders("locks")
+  _lock = io.lock(lock_of(clock_source, Directory("/w/a"), "locks"))
+  other_source = Source { name: "other", command: "date" }
+  for (source, directory, may_run) in [
+    (clock_source, some(Directory("/w//a/")), false),
+    (clock_source, some(Directory("/w/b")), true),
+    (clock_source, some(Directory("/" + "a".repeat(4094))), true),
+    (other_source, some(Directory("/w/a")), true),
+  ] {
+    outcome = run_once(source, directory, lock_of(source, directory, "locks"))
+    expect outcome == if may_run { :answered(:blank(0)) } else { :not_started(still_alive) }
+  }
 }
 
 test "a command runs at its interval from a view until the view lapses" {

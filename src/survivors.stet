@@ -9,13 +9,12 @@ import unix
 // close by accident.
 pub const lock_fd = 30
 
-// A shell script that leaves the note, and then becomes the shell that runs the command in $1. It
-// goes on if the note can't be written, since a full disk is something that a line should show.
-pub const note_and_run = """
+// A shell script that leaves the note. It goes on if the note can't be written, since a full disk
+// is something that a line should show.
+pub const leave_note = """
   \{ read -r statusline_stat < /proc/self/stat
     echo "$statusline_stat" >> /proc/self/fd/{lock_fd}
   } 2> /dev/null
-  exec /bin/sh -c -- "$1"
   """
 
 // A read that stalls is given up on, so that the item is soon tried again.
