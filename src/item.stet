@@ -65,8 +65,12 @@ pub fn Item.new(pace: Pace) -> Item {
   Item { pace }
 }
 
+pub spec fn Item.is_after_view(self, was: Item, now: Uptime) -> Bool {
+  self == Item { ..was, viewed_at: now }
+}
+
 pub fn Item.view(edit self, now: Uptime) {
-  claim self == Item { ..old self, viewed_at: now }
+  claim @is_after_view(old self, now)
 
   @viewed_at = now
 }
@@ -194,15 +198,15 @@ pub fn Item.entry(self, name: Str, now: Uptime, old_mark: Label) -> Entry? {
 
   match @answer {
     some(:text(said)) => if @is_old(now) { marked(said, old_mark) } else { said }
-    some(:blank(importance)) if @is_old(now) => marked(name_entry(name, importance), old_mark)
-    none if @problem is not none => marked(name_entry(name, 0), old_mark)
+    some(:blank(importance)) if @is_old(now) => marked_name(name, importance, old_mark)
+    none if @problem is not none => marked_name(name, 0, old_mark)
     else => none
   }
 }
 
-fn name_entry(name: Str, importance: Int) -> Entry {
+pub fn marked_name(name: Str, importance: Int, old_mark: Label) -> Entry {
   form = Label(name)
-  Entry { long: form, short: form, importance }
+  marked(Entry { long: form, short: form, importance }, old_mark)
 }
 
 fn marked(take entry: Entry, old_mark: Label) -> Entry {

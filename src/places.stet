@@ -1,0 +1,247 @@
+// The places where one item answers. An ordinary item has a single place, which serves every
+// request. A per-directory item has one for each directory that it remembers.
+import ./directory { Directory }
+import ./item { Item, Outcome, Pace, Uptime }
+import ./label { Label }
+import ./layout { Entry }
+
+pub const max_directories = 32
+
+// An ordinary item's place has no directory.
+pub data Place { directory: Directory?, item: Item }
+
+pub type Places {
+  pub readonly pace: Pace,
+  pub readonly is_per_directory: Bool,
+  // A place stays in its slot until it's forgotten, since each slot has a task that runs it.
+  pub readonly slots: List<Place>,
+}
+  claim if @is_per_directory { @slots.size <= 32 } else { @slots.size == 1 }
+  claim every place in @slots { (place.directory is not none) == @is_per_directory }
+  claim every a in 0..@slots.size, b in 0..a { @slots[a].directory != @slots[b].directory }
+  claim every method {
+    @pace == old @pace and @is_per_directory == old @is_per_directory
+  }
+
+pub fn Places.new(pace: Pace, is_per_directory: Bool) -> Places {
+  claim result.pace == pace and result.is_per_directory == is_per_directory
+  claim result.slots
+    == if is_per_directory { [] } else { [Place { directory: none, item: Item(pace) }] }
+
+  slots: List<Place> = if is_per_directory {
+    []
+  } else {
+    [Place { directory: none, item: Item(pace) }]
+  }
+
+  Places { pace, is_per_directory, slots }
+}
+
+// Whether this is the place that a request for this directory, or for none, is about.
+pub fn Place.serves(self, asked: Directory?) -> Bool { @directory is none or @directory == asked }
+
+fn Places.slot_serving(self, asked: Directory?) -> Size? {
+  @slots.find_where(place => place.serves(asked))
+}
+
+// Whether there's no room for another directory, even by forgetting one.
+pub fn Places.is_busy(self) -> Bool {
+  @slots.size == max_directories and @slots.all(place => place.item.is_running)
+}
+
+// The slot that was viewed longest ago, of those with no run under way.
+fn Places.slot_to_forget(self) -> Size? {
+  claim (result is none) == @slots.all(place => place.item.is_running)
+  claim if result is some(at) { @may_forget(at) }
+
+  var oldest: Size? = none
+  for at, place in @slots {
+    if place.item.is_running { continue }
+    if oldest is some(other) and @slots[other].viewed_at() <= place.viewed_at() { continue }
+    oldest = at
+  }
+
+  oldest
+}
+
+fn Place.viewed_at(self) -> Uptime { @item.viewed_at else 0s }
+
+// Returns true if that made it forget another directory.
+pub fn Places.view(edit self, asked: Directory?, now: Uptime) -> Bool {
+  claim @is_after_view(old self, asked, now)
+
+  if @slot_serving(asked) is some(at) {
+    @slots[at].item.view(now)
+    return false
+  }
+
+  if asked is none { return false }
+  var place = Place { directory: asked, item: Item(@pace) }
+  place.item.view(now)
+  if @slots.size < max_directories {
+    @slots.push(place)
+    return false
+  }
+
+  at = @slot_to_forget() else return false
+  @slots[at] = place
+  true
+}
+
+// Returns the item as it should appear on a line for this directory.
+pub fn Places.entry(self, name: Str, asked: Directory?, now: Uptime, old_mark: Label) -> Entry? {
+  claim (result is none) == @is_left_out(asked, now)
+  claim if result is some(entry) { @appears_as(entry, name, asked, now, old_mark) }
+
+  if @slot_serving(asked) is some(at) { return @slots[at].item.entry(name, now, old_mark) }
+  if asked is not none and @is_busy() { item.marked_name(name, 0, old_mark) } else { none }
+}
+
+// With no directory, it pokes them all.
+pub fn Places.poke(edit self, asked: Directory?, now: Uptime) {
+  claim @has_views_of(old self) and @is_poked(asked, now)
+  claim every at, was in old @slots { asked is none or was.serves(asked) or @slots[at] == was }
+
+  for edit place in @slots {
+    if asked is none or place.serves(asked) { place.item.poke(now) }
+  }
+}
+
+fn Places.slot_of(self, directory: Directory?) -> Size? {
+  @slots.find_where(place => place.directory == directory)
+}
+
+// Returns true if the caller should now run the command in this directory, and then call `finish`.
+pub fn Places.start(edit self, directory: Directory?, now: Uptime) -> Bool {
+  claim result == (old self).is_ready_in(directory, now)
+  claim if result { @has_started(directory, now) }
+  claim @changes_only(old self, directory)
+
+  at = @slot_of(directory) else return false
+  @slots[at].item.start(now)
+}
+
+pub fn Places.finish(edit self, directory: Directory?, take outcome: Outcome, now: Uptime) {
+  claim @has_finished(directory, old outcome, now)
+  claim @changes_only(old self, directory)
+
+  at = @slot_of(directory) else panic("a directory isn't forgotten while it has a run under way")
+  @slots[at].item.finish(outcome, now)
+}
+
+// Has a line for each place.
+pub fn Places.status(self, name: Str, now: Uptime) -> Text {
+  if @slots.is_empty() { return "{name}: {Item(@pace).status(now)}" }
+
+  @slots
+    .map(place => (place.title(name), place.item.status(now)))
+    .sorted()
+    .map(((title, status)) => "{title}: {status}")
+    .join("\n")
+}
+
+fn Place.title(self, name: Str) -> Text {
+  if @directory is some(directory) { "{name} in {directory.spelling()}" } else { name }
+}
+
+// It has nothing to say if its place has nothing. With no place, it has nothing unless the request
+// has a directory that there's no room for.
+pub spec fn Places.is_left_out(self, asked: Directory?, now: Uptime) -> Bool {
+  if @slots.any(place => place.serves(asked)) {
+    every place in @slots {
+      if place.serves(asked) { place.item.is_left_out(now) }
+    }
+  } else {
+    asked is none or not @is_busy()
+  }
+}
+
+// The entry comes from the place for this directory. With no place, it's the name and the mark.
+pub spec fn Places.appears_as(
+  self,
+  entry: Entry,
+  name: Str,
+  asked: Directory?,
+  now: Uptime,
+  old_mark: Label,
+) -> Bool {
+  if @slots.any(place => place.serves(asked)) {
+    every place in @slots {
+      if place.serves(asked) { place.item.appears_as(entry, name, now, old_mark) }
+    }
+  } else {
+    entry.long.chars == Label(name).chars + old_mark.chars
+      and entry.short == entry.long
+      and entry.importance == 0
+  }
+}
+
+spec fn Places.may_forget(self, at: Int) -> Bool {
+  0 <= at < @slots.size and not @slots[at].item.is_running and every other in @slots {
+    other.item.is_running or @slots[at].viewed_at() <= other.viewed_at()
+  }
+}
+
+// Only the place for this directory was viewed. If it's new, it starts afresh, and takes a free
+// slot or else one that may be forgotten.
+pub spec fn Places.is_after_view(self, was: Places, asked: Directory?, now: Uptime) -> Bool {
+  is_known = was.slots.any(place => place.serves(asked))
+  is_added = not is_known and asked is not none and not was.is_busy()
+  @slots.size == min(was.slots.size + (if is_added { 1 } else { 0 }), 32)
+    and @slots.any(place => place.serves(asked)) == (is_known or is_added)
+    and every at, place in @slots {
+      if not place.serves(asked) {
+        at < was.slots.size and place == was.slots[at]
+      } else if is_known {
+        place.directory == was.slots[at].directory
+          and place.item.is_after_view(was.slots[at].item, now)
+      } else {
+        place.item.is_after_view(Item(was.pace), now)
+          and if was.slots.size < 32 { at == was.slots.size } else { was.may_forget(at) }
+      }
+    }
+}
+
+// It remembers the same directories, and each was last viewed at the same time.
+pub spec fn Places.has_views_of(self, was: Places) -> Bool {
+  @slots.size == was.slots.size and every at, place in @slots {
+    place.directory == was.slots[at].directory
+      and place.item.viewed_at == was.slots[at].item.viewed_at
+  }
+}
+
+pub spec fn Places.changes_only(self, was: Places, directory: Directory?) -> Bool {
+  @has_views_of(was)
+    and every at, place in @slots { place.directory == directory or place == was.slots[at] }
+}
+
+pub spec fn Places.is_poked(self, asked: Directory?, now: Uptime) -> Bool {
+  every place in @slots {
+    if asked is none or place.serves(asked) { place.item.poked_at is some(time) and time <= now }
+  }
+}
+
+pub spec fn Places.is_ready_in(self, directory: Directory?, now: Uptime) -> Bool {
+  @slots.any(place => place.directory == directory and place.item.is_ready(now))
+}
+
+pub spec fn Places.has_started(self, directory: Directory?, now: Uptime) -> Bool {
+  @slots.any(
+    place => place.directory == directory and place.item.is_running and place.item.started_at == now
+  )
+}
+
+pub spec fn Places.has_finished(
+  self,
+  directory: Directory?,
+  outcome: Outcome,
+  now: Uptime,
+) -> Bool {
+  any place in @slots {
+    place.directory == directory and not place.item.is_running and match outcome {
+      :answered(answer) =>
+        place.item.answer == answer and place.item.answered_at is some(time) and time <= now
+      else => place.item.is_old(now) and not place.item.is_left_out(now)
+    }
+  }
+}
