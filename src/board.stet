@@ -2,35 +2,31 @@
 // share, and none of its methods can wait, so a command has no way to hold up a client.
 import tasks
 import ./config { Config, Name }
-import ./item { Item, Outcome, Uptime }
+import ./directory { Directory }
+import ./item { Outcome, Uptime }
 import ./label { Label }
 import ./layout { Entry }
+import ./places { Places }
 
 // Woken whenever a view or a poke may have made an item ready to run.
 pub const changed = tasks.Notify.new()
 
-pub shared port Board = Items { view, poke, status, is_ready, due_at, start, finish }
+pub shared port Board = Items { view, poke, status, is_ready, due_at, directory_in, start, finish }
 
-pub type Items { by_name: Map<Text, Item>, old_mark: Label }
+pub type Items { by_name: Map<Text, Places>, old_mark: Label }
   // The mark can be seen, and nothing changes it.
   claim @old_mark.is_visible()
   claim every method except [named] { @old_mark == old @old_mark }
-  // No request makes an answer look fresher, forgets a failure, or lets a running command start
-  // again.
+  // No request makes an answer look fresher, moves it to another directory, or lets a running
+  // command start again. A failure is only forgotten along with its directory.
   claim every method except [named, finish] {
     every name, was in old @by_name {
-      @by_name.get(name) is some(item)
-        and item.answer == was.answer
-        and item.problem == was.problem
-        and (item.is_running or not was.is_running)
-        and every time: Uptime { item.is_old(time) or not was.is_old(time) }
+      @by_name.get(name) is some(item) and item.is_no_fresher_than(was)
     }
   }
-  // Only a view keeps a command running.
+  // Only a view keeps a command running, or changes which directories are remembered.
   claim every method except [named, view] {
-    every name, was in old @by_name {
-      @by_name.get(name) is some(item) and item.viewed_at == was.viewed_at
-    }
+    every name, was in old @by_name { @by_name.get(name) is some(item) and item.has_views_of(was) }
   }
 
 pub data UnknownItem { name: Name }
@@ -38,26 +34,38 @@ pub data UnknownItem { name: Name }
 pub fn Items.new(setup: Config) -> Items {
   claim result.old_mark == Label(setup.old_mark)
   claim every source in setup.items {
-    result.by_name.get(source.name) == Item(setup.pace_of(source))
+    result.by_name.get(source.name) == Places(setup.pace_of(source), source.per_directory)
   }
 
   Items {
-    by_name: Map.of(setup.items, source => (source.name, Item(setup.pace_of(source)))),
+    by_name: Map.of(
+      setup.items,
+      source => (source.name, Places(setup.pace_of(source), source.per_directory)),
+    ),
     old_mark: Label(setup.old_mark),
   }
 }
 
 // The entries are these items as they should appear, in order, apart from those that are left out.
-spec fn Items.are_answers(self, entries: [Entry], names: [Text], now: Uptime) -> Bool {
-  shown = names.filter(name => @by_name.get(name) is some(item) and not item.is_left_out(now))
+spec fn Items.are_answers(
+  self,
+  entries: [Entry],
+  names: [Text],
+  directory: Directory?,
+  now: Uptime,
+) -> Bool {
+  shown =
+    names.filter(name => @by_name.get(name) is some(item) and not item.is_left_out(directory, now))
   entries.size == shown.size and every at, name in shown {
-    @by_name.get(name) is some(item) and item.appears_as(entries[at], name, now, @old_mark)
+    @by_name.get(name) is some(item)
+      and item.appears_as(entries[at], name, directory, now, @old_mark)
   }
 }
 
 // Returns each of the names once, or every item's if there are none.
 fn Items.asked_for(self, names: [Name]) -> List<Text> {
   claim every name in names { result.has(name) }
+  claim every a in 0..result.size, b in 0..a { result[a] != result[b] }
   claim if names.is_empty() {
     result == @by_name.keys()
   } else {
@@ -68,20 +76,24 @@ fn Items.asked_for(self, names: [Name]) -> List<Text> {
 }
 
 // Counts as a view of these items, or of all of them if `names` is empty. Returns the entries of
-// those that have something to show.
-fn Items.view(edit self, names: [Name], now: Uptime) -> List<Entry> fails UnknownItem {
+// those that have something to show for this directory.
+fn Items.view(edit self, names: [Name], directory: Directory?, now: Uptime) -> List<Entry>
+    fails UnknownItem {
   claim fails == names.any(name => not (old @by_name).has(name))
   claim if fails { identical(self, old self) }
   claim if succeeds {
-    (old self).are_answers(result, (old self).asked_for(names), now)
+    (old self).are_answers(result, (old self).asked_for(names), directory, now)
   }
 
-  // It's a view of those items, and of no others.
+  // It's a view of those items in that directory, and of no others.
   claim if succeeds {
     every name, was in old @by_name {
       @by_name.get(name) is some(item)
-        and item.viewed_at
-          == if (old self).asked_for(names).has(name) { now } else { was.viewed_at }
+        and if (old self).asked_for(names).has(name) {
+          item.is_after_view(was, directory, now)
+        } else {
+          item == was
+        }
     }
   }
 
@@ -89,69 +101,84 @@ fn Items.view(edit self, names: [Name], now: Uptime) -> List<Entry> fails Unknow
   viewed = @asked_for(names)
   var entries = List<Entry>()
   for done, name in viewed {
-    invariant (old self).are_answers(entries, viewed[..done], now)
+    invariant (old self).are_answers(entries, viewed[..done], directory, now)
     invariant every key, was in old @by_name {
       @by_name.get(key) is some(item)
-        and item.viewed_at == if viewed[..done].has(key) { now } else { was.viewed_at }
+        and if viewed[..done].has(key) {
+          item.is_after_view(was, directory, now)
+        } else {
+          item == was
+        }
     }
 
     edit each_item = @named(name)
-    each_item.view(now)
-    if each_item.entry(name, now, @old_mark) is some(entry) { entries.push(entry) }
+    if each_item.entry(name, directory, now, @old_mark) is some(entry) { entries.push(entry) }
+    _ = each_item.view(directory, now)
   }
 
   changed.wake_all()
   entries
 }
 
-fn Items.poke(edit self, names: [Name], now: Uptime) fails UnknownItem {
+fn Items.poke(edit self, names: [Name], directory: Directory?, now: Uptime) fails UnknownItem {
   claim fails == names.any(name => not (old @by_name).has(name))
   claim if fails { identical(self, old self) }
   claim if succeeds {
     every name in names {
-      @by_name.get(name) is some(item) and item.poked_at is some(time) and time <= now
+      @by_name.get(name) is some(item) and item.is_poked(directory, now)
     }
   }
 
   @check_known(names)
-  for name in names { @named(name).poke(now) }
+  for name in names { @named(name).poke(directory, now) }
   changed.wake_all()
 }
 
-// Has a line for each item. It doesn't count as a view.
+// Has a line for each item, or for each directory that it remembers. It doesn't count as a view.
 fn Items.status(self, now: Uptime) -> Text {
-  @by_name.map((name, each_item) => "{name}: {each_item.status(now)}").join("\n")
+  @by_name.map((name, each_item) => each_item.status(name, now)).join("\n")
 }
 
-fn Items.is_ready(self, name: Str, now: Uptime) -> Bool { @named(name).is_ready(now) }
-fn Items.due_at(self, name: Str) -> Uptime { @named(name).due_at }
+// These three are for the task that runs one of an item's slots, which may still be empty.
+fn Items.is_ready(self, name: Str, slot: Size, now: Uptime) -> Bool {
+  @named(name).slots.get(slot) is some(place) and place.item.is_ready(now)
+}
 
-fn Items.start(edit self, name: Str, now: Uptime) -> Bool {
-  claim result == ((old @by_name).get(name) is some(was) and was.is_ready(now))
+fn Items.due_at(self, name: Str, slot: Size) -> Uptime {
+  @named(name).slots.get(slot)?.item.due_at else forever
+}
+
+fn Items.directory_in(self, name: Str, slot: Size) -> Directory? {
+  @named(name).slots.get(slot)?.directory
+}
+
+fn Items.start(edit self, name: Str, directory: Directory?, now: Uptime) -> Bool {
+  claim result == ((old @by_name).get(name) is some(was) and was.is_ready_in(directory, now))
   claim if result {
-    @by_name.get(name) is some(item) and item.is_running and item.started_at == now
+    @by_name.get(name) is some(item) and item.has_started(directory, now)
   }
 
-  @named(name).start(now)
+  @named(name).start(directory, now)
 }
 
-fn Items.finish(edit self, name: Str, take outcome: Outcome, now: Uptime) {
-  claim @by_name.get(name) is some(item) and not item.is_running and match old outcome {
-    :answered(answer) => item.answer == answer and item.answered_at is some(time) and time <= now
-    else => item.is_old(now) and not item.is_left_out(now)
-  }
+fn Items.finish(edit self, name: Str, directory: Directory?, take outcome: Outcome, now: Uptime) {
+  claim @by_name.get(name) is some(item) and item.has_finished(directory, old outcome, now)
 
+  // No other directory, and no other item, hears of it.
+  claim @by_name.get(name) is some(item)
+    and (old @by_name).get(name) is some(was)
+    and item.changes_only(was, directory)
   claim every other: Text {
     other == name or @by_name.get(other) == (old @by_name).get(other)
   }
 
-  @named(name).finish(outcome, now)
+  @named(name).finish(directory, outcome, now)
 }
 
 fn Items.check_known(self, names: [Name]) {
   if names.first_where(name => not @by_name.has(name)) is some(name) { fail UnknownItem { name } }
 }
 
-fn Items.named(self, name: Str) -> edit Item {
+fn Items.named(self, name: Str) -> edit Places {
   @by_name.get(name) else panic("a name comes from the config, or has been checked")
 }

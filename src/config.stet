@@ -35,6 +35,7 @@ pub Period is FromText {
 pub data Source is Json {
   name: Name,
   command: Command,
+  per_directory: Bool = false,
   interval: Period? = none,
   timeout: Period = Period { length: 10s },
   grace: Period = Period { length: 2s },

@@ -1,4 +1,4 @@
-// The daemon: a task for each command, and a task for each client.
+// The daemon: a task for each run that may be under way at once, and a task for each client.
 import error
 import io
 import net
@@ -6,10 +6,11 @@ import streams
 import tasks
 import unix
 import ./board { Board, Items }
-import ./config { Config }
+import ./config { Config, Source }
 import ./directory { BadDirectory }
 import ./label { Label }
 import ./layout { Entry }
+import ./places
 import ./protocol { BadRequest, Reply, Request }
 import ./runner { uptime }
 
@@ -17,7 +18,7 @@ import ./runner { uptime }
 const client_time = 5s
 
 // A run takes about seven file descriptors.
-const files_per_item = 10
+const files_per_run = 10
 const files_for_clients = 100
 
 // Serves until the task is canceled, and then stops the commands that are running.
@@ -26,7 +27,7 @@ pub fn serve(setup: Config, folder: Path) {
   claim before Items.new(given) { given == setup }
   claim before serve_client(_, separator) { separator == Label(setup.separator) }
 
-  check_file_limit(setup.items.size)
+  check_file_limit(setup.items.sum(source => places.slot_count(source.per_directory)))
   io.make_private_folders(folder, durable: false)
   _lock = io.lock("{folder}/lock", 0s) catch io.Error { reason: :busy, .. } {
     fail error.other("the daemon is already running")
@@ -42,14 +43,21 @@ pub fn serve(setup: Config, folder: Path) {
         tasks.workers(() => listener.next_client(), client => serve_client(client, separator))
         Net.close(listener)  // Or new clients would wait until the last hung command is killed.
       },
-      () => tasks.each_index(setup.items.size, at => runner.keep_running(setup.items[at], locks)),
+      () => tasks.each_index(setup.items.size, at => run_slots(setup.items[at], locks)),
     )
   }
 }
 
+fn run_slots(source: Source, locks: Path) {
+  tasks.each_index(
+    places.slot_count(source.per_directory),
+    slot => runner.keep_running(source, slot, locks),
+  )
+}
+
 // If hung commands used up the descriptors, no client could be accepted until they timed out.
-fn check_file_limit(item_count: Size) {
-  needed = item_count * files_per_item + files_for_clients
+fn check_file_limit(run_count: Int) {
+  needed = run_count * files_per_run + files_for_clients
   match Process.resource_limit(:files) {
     :ok(limit, _) => if limit < needed {
       fail error.other("these items need ulimit -n to be at least {needed}")
@@ -98,26 +106,30 @@ spec fn is_fair_text(text: [u8], entries: [Entry], separator: Label, width: Int)
 // It can use only the board and the clock, and neither can wait, so no command can delay a reply.
 fn reply_to(line: [u8], separator: Label) -> Reply uses Board, Process.read_clock {
   // The board is told the time of this request.
-  claim before Board.view(_, now) { last uptime returned now }
-  claim before Board.poke(_, now) { last uptime returned now }
+  claim before Board.view(_, _, now) { last uptime returned now }
+  claim before Board.poke(_, _, now) { last uptime returned now }
 
-  // A request for a line gets a fair one, of the width and the items that it names. It's only
-  // refused if one of those is unknown.
-  claim if protocol.parse_request(line) returns :line(width, names, _) {
+  // A request for a line gets a fair one, of the width, the items and the directory that it names.
+  // It's only refused if one of the items is unknown.
+  claim if protocol.parse_request(line) returns :line(width, names, directory) {
     match result {
-      :ok(text) => any Board.view(viewed, _) returned entries {
-        viewed == names and is_fair_text(text, entries, separator, width)
+      :ok(text) => any Board.view(viewed, viewed_in, _) returned entries {
+        viewed == names and viewed_in == directory and is_fair_text(text, entries, separator, width)
       }
-      :error(_) => Board.view(names, _) failed _
+      :error(_) => Board.view(names, _, _) failed _
     }
   }
 
   // No other request counts as a view, and a poke always reaches the board.
-  claim before Board.view(viewed, _) {
-    protocol.parse_request(line) returns :line(_, names, _) and viewed == names
+  claim before Board.view(viewed, viewed_in, _) {
+    protocol.parse_request(line) returns :line(_, names, directory)
+      and viewed == names
+      and viewed_in == directory
   }
 
-  claim if protocol.parse_request(line) returns :poke(names, _) { Board.poke(names, _) called }
+  claim if protocol.parse_request(line) returns :poke(names, directory) {
+    Board.poke(names, directory, _) called
+  }
 
   request = protocol.parse_request(line) catch e {
     return match e {
@@ -131,10 +143,10 @@ fn reply_to(line: [u8], separator: Label) -> Reply uses Board, Process.read_cloc
 
 fn carry_out(request: Request, separator: Label) -> Reply {
   match request {
-    :line(width, names, _) =>
-      :ok(layout.compose(Board.view(names, uptime()), separator, width).text())
-    :poke(names, _) => {
-      Board.poke(names, uptime())
+    :line(width, names, directory) =>
+      :ok(layout.compose(Board.view(names, directory, uptime()), separator, width).text())
+    :poke(names, directory) => {
+      Board.poke(names, directory, uptime())
       :ok("")
     }
     :status => :ok(Board.status(uptime()))

@@ -54,6 +54,14 @@ pub type Item {
   claim every method except [view] { @viewed_at == old @viewed_at }
   claim every method { @pace == old @pace }
 
+// It has the same answer and problem as before, and is still old or running if it was.
+pub spec fn Item.is_no_fresher_than(self, was: Item) -> Bool {
+  @answer == was.answer
+    and @problem == was.problem
+    and (@is_running or not was.is_running)
+    and every time: Uptime { @is_old(time) or not was.is_old(time) }
+}
+
 fn no_later_than(time: Uptime, limit: Uptime?) -> Uptime { min(time, limit else time) }
 
 pub fn Item.new(pace: Pace) -> Item {

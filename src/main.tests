@@ -581,3 +581,120 @@ test "a bad directory is refused, and nothing runs" {
     expect Exec.calls.is_empty()
   })
 }
+
+fn branch_is(directory: Str, script: Script) {
+  Exec.register("/bin/sh", script, ["cat branch", directory])
+}
+
+fn status() -> Text { run_command("status").stdout }
+
+// git is per-directory, and the clock has already answered. `top` and `git` are more settings.
+fn with_git(top: Str, git: Str, scene: fn()) {
+  setup = """
+    \{{top}"items": [
+      \{{git}"name": "git", "command": "cat branch", "per_directory": true},
+      \{"name": "clock", "command": "date"}
+    ]}
+    """
+  with_config(setup, _ => {
+    answers("date", "14:05\n")
+    branch_is("/w/a", prints("main\n"))
+    branch_is("/w/b", prints("fix-login\n"))
+    _ = line("80 clock")
+    wait(100ms)
+    scene()
+  })
+}
+
+fn view_both() {
+  expect line("80 --in /w/a") == "14:05" and line("80 --in /w/b") == "14:05"
+  wait(100ms)
+}
+
+test "each directory has its own answer" {
+  with_git("", "", () => {
+    expect status() == "git: not viewed, no answer yet\nclock: waiting, fresh\n"
+    for (directory, expected) in [("/w/a", "main | 14:05"), ("/w/b", "fix-login | 14:05")] {
+      expect line("80 --in {directory}") == "14:05"
+      wait(1s)
+      expect line("80 --in {directory}") == expected
+    }
+
+    expect line("80 --in /w//a/./") == "main | 14:05"
+    expect line("12 --in /w/a") == "main | 14:05"
+    expect line("12 --in /w/b") == "fix-login" and line("8 --in /w/b") == "14:05"
+    wait(1s)
+    expect runs_of("cat branch") == 2 and runs_of("date") == 1
+  })
+}
+
+test "a poke reaches one directory or all that are remembered, and adds none" {
+  with_git("", "", () => {
+    view_both()
+    branch_is("/w/a", prints("one\n"))
+    branch_is("/w/b", prints("two\n"))
+    expect run_command("poke git --in /w/a") == CommandResult {}
+    wait(5s)
+    expect line("80 --in /w/a") == "one | 14:05" and line("80 --in /w/b") == "fix-login | 14:05"
+
+    expect run_command(each("poke git", "poke git --in ''")) == CommandResult {}
+    wait(1s)
+    expect line("80 --in /w/b") == "two | 14:05"
+
+    expect run_command("poke git --in /w/c") == CommandResult {}
+    expect line("80 clock --in /w/c") == "14:05"
+    wait(1s)
+    expect [runs_of("/w/a"), runs_of("/w/b"), runs_of("cat branch")] == [3, 2, 5]
+    expect status()
+      == "git in /w/a: waiting, fresh\ngit in /w/b: waiting, fresh\nclock: waiting, fresh\n"
+  })
+}
+
+test "a run that hangs in one directory holds up no other" {
+  with_git("", `"interval": "1s", "timeout": "1m", `, () => {
+    view_both()
+    branch_is("/w/a", Script { steps: [:sleep(24h)] })
+    wait(3400ms)
+    expect line("80 --in /w/a") == "main? | 14:05" and line("80 --in /w/b") == "fix-login | 14:05"
+    expect status().starts_with("git in /w/a: running, old\n")
+    wait(10s)
+    expect runs_of("/w/a") == 2 and runs_of("/w/b") == 14
+  })
+}
+
+test "a view in one directory keeps no other running" {
+  with_git(`"idle_after": "1s", `, `"interval": "200ms", `, () => {
+    view_both()
+    wait(1s)
+    runs = runs_of("/w/a")
+    expect runs == 6  // At the view, and every 200 ms until a second after it.
+    for _ in 0..10 {
+      expect line("80 --in /w/b") == "fix-login | 14:05"
+      wait(500ms)
+    }
+
+    expect runs_of("/w/a") == runs and line("80 --in /w/a") == "main? | 14:05"
+    wait(100ms)
+    expect line("80 --in /w/a") == "main | 14:05"
+  })
+}
+
+test "a request with no directory leaves a per-directory item out, and doesn't view it" {
+  with_git("", "", () => {
+    expect line("80 --in ''") == "14:05" and line("80 git --in ''") == ""
+    expect send("line 80\n") == "ok 14:05\n"
+    wait(1s)
+    expect runs_of("cat branch") == 0 and status().starts_with("git: not viewed, no answer yet\n")
+  })
+}
+
+test "a new directory is marked at once, and isn't run, while 32 others hang" {
+  with_git("", `"timeout": "1m", `, () => {
+    Exec.register("/bin/sh", Script { steps: [:sleep(24h)] }, ["cat branch"])
+    _ = tasks.map_index(32, at => line("80 --in /w/{at + 1}"))
+    wait(1s)
+    expect line("80 --in /w/33") == "git? | 14:05"
+    wait(1s)
+    expect runs_of("cat branch") == 32 and not status().contains("/w/33")
+  })
+}

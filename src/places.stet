@@ -5,7 +5,7 @@ import ./item { Item, Outcome, Pace, Uptime }
 import ./label { Label }
 import ./layout { Entry }
 
-pub const max_directories = 32
+const max_directories = 32
 
 // An ordinary item's place has no directory.
 pub data Place { directory: Directory?, item: Item }
@@ -19,6 +19,7 @@ pub type Places {
   claim if @is_per_directory { @slots.size <= 32 } else { @slots.size == 1 }
   claim every place in @slots { (place.directory is not none) == @is_per_directory }
   claim every a in 0..@slots.size, b in 0..a { @slots[a].directory != @slots[b].directory }
+  claim every method except [finish] { @is_no_fresher_than(old self) }
   claim every method {
     @pace == old @pace and @is_per_directory == old @is_per_directory
   }
@@ -35,6 +36,11 @@ pub fn Places.new(pace: Pace, is_per_directory: Bool) -> Places {
   }
 
   Places { pace, is_per_directory, slots }
+}
+
+// How many places an item may have.
+pub fn slot_count(is_per_directory: Bool) -> Size {
+  if is_per_directory { max_directories } else { 1 }
 }
 
 // Whether this is the place that a request for this directory, or for none, is about.
@@ -200,6 +206,19 @@ pub spec fn Places.is_after_view(self, was: Places, asked: Directory?, now: Upti
           and if was.slots.size < 32 { at == was.slots.size } else { was.may_forget(at) }
       }
     }
+}
+
+// No answer has become fresher or moved to another directory, and no run has been lost track of.
+pub spec fn Places.is_no_fresher_than(self, was: Places) -> Bool {
+  @slots.size >= was.slots.size and every at, place in @slots {
+    if at < was.slots.size and place.directory == was.slots[at].directory {
+      place.item.is_no_fresher_than(was.slots[at].item)
+    } else {
+      place.directory is not none
+        and place.item.answer is none
+        and (at >= was.slots.size or (was.is_per_directory and not was.slots[at].item.is_running))
+    }
+  }
 }
 
 // It remembers the same directories, and each was last viewed at the same time.

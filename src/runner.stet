@@ -1,4 +1,4 @@
-// Runs one item's command, over and over, in a task of its own.
+// Runs one item's command, over and over, in a task of its own for each of the item's slots.
 import codec
 import exec
 import io
@@ -41,36 +41,39 @@ pub fn uptime() -> Uptime {
   Process.read_clock(:since_boot) / 1000 * 1us
 }
 
-// Returns when the task is canceled.
-pub fn keep_running(source: Source, locks: Path) {
+// Runs the command for whichever directory has this slot. Returns when the task is canceled.
+pub fn keep_running(source: Source, slot: Size, locks: Path) {
   claim before exec.start(_, _) { last Board.start(name: source.name) returned true }
 
-  // Each clearance is for one run, under this item's own lock, and the board hears how it ended.
-  claim before run_once(given, _, path) {
+  // Each clearance is for one run, in the directory that was cleared and under its own lock, and
+  // the board hears how it ended there.
+  claim before run_once(given, directory, path) {
     given == source
-      and path == lock_of(source, none, locks)
+      and last Board.start(source.name, directory, _) returned true
+      and path == lock_of(source, directory, locks)
       and Board.start.calls.count(call => call.result == true) == run_once.calls.size + 1
   }
 
-  claim before Board.finish(name, outcome, _) {
-    name == source.name and last run_once returned outcome
+  claim before Board.finish(name, directory, outcome, _) {
+    name == source.name and last run_once(_, directory, _) returned outcome
   }
 
   claim if succeeds { Board.finish.calls.size == run_once.calls.size }
 
   // The board is told the time as it was last read.
-  claim before Board.start(_, now) { last uptime returned now }
-  claim before Board.finish(_, _, now) { last uptime returned now }
+  claim before Board.start(_, _, now) { last uptime returned now }
+  claim before Board.finish(_, _, _, now) { last uptime returned now }
 
   name = source.name
   while not tasks.is_canceled() {
     // An item that's already due is only waiting for a viewer.
-    due_in = Board.due_at(name) - uptime()
+    due_in = Board.due_at(name, slot) - uptime()
     timeout = if due_in > 0s { due_in } else { forever }
-    is_ready = board.changed.wait_until(timeout, () => Board.is_ready(name, uptime()))
-    if is_ready and Board.start(name, uptime()) {
-      outcome = run_once(source, none, lock_of(source, none, locks))
-      Board.finish(name, outcome, uptime())
+    is_ready = board.changed.wait_until(timeout, () => Board.is_ready(name, slot, uptime()))
+    directory = Board.directory_in(name, slot)
+    if is_ready and Board.start(name, directory, uptime()) {
+      outcome = run_once(source, directory, lock_of(source, directory, locks))
+      Board.finish(name, directory, outcome, uptime())
     }
   }
 }

@@ -80,13 +80,13 @@ test "a command runs at its interval from a view until the view lapses" {
     () => {
       _ = tasks.sleep(1h)
       expect Exec.calls.is_empty()
-      _ = Board.view([], uptime())
+      _ = Board.view([], none, uptime())
       _ = tasks.sleep(12s)
       expect Exec.calls.size == 3
       _ = tasks.sleep(1h)
       expect Exec.calls.size == 13
     },
-    () => keep_running(clock_source, "locks"),
+    () => keep_running(clock_source, 0, "locks"),
   )
 }
 
@@ -95,11 +95,11 @@ fn while_running(scene: concurrent fn()) {
   sim.set_max_delay(0ms)
   io.make_folders("locks")
   Exec.register("/bin/sh", Script { steps: [:sleep(1s), :stdout("14:05\n")] })
-  tasks.cancel_when(scene, () => keep_running(clock_source, "locks"))
+  tasks.cancel_when(scene, () => keep_running(clock_source, 0, "locks"))
 }
 
 fn shown() -> Text {
-  Board.view([], uptime()).map(entry => entry.long.text()).join("")
+  Board.view([], none, uptime()).map(entry => entry.long.text()).join("")
 }
 
 test "an answer is old when a suspended machine wakes, and is replaced at once" {
@@ -153,7 +153,7 @@ test "whatever fails around a run, a replaced answer never passes for fresh, and
     _ = tasks.sleep(2s)
     Exec.register("/bin/sh", Script { steps: [:sleep(1s), :stdout("14:06\n")] })
     simulate(() => {
-      Board.poke(["clock"], uptime())
+      Board.poke(["clock"], none, uptime())
       _ = tasks.sleep(2100ms)
       expect shown() is "14:06" | "14:05?"
     })
