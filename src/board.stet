@@ -11,7 +11,20 @@ import ./places { Places }
 // Woken whenever a view or a poke may have made an item ready to run.
 pub const changed = tasks.Notify.new()
 
-pub shared port Board = Items { view, poke, status, is_ready, due_at, directory_in, start, finish }
+// Woken whenever an item forgets a directory.
+pub const forgot = tasks.Notify.new()
+
+pub shared port Board = Items {
+  view,
+  poke,
+  status,
+  remembered,
+  is_ready,
+  due_at,
+  directory_in,
+  start,
+  finish,
+}
 
 pub type Items { by_name: Map<Text, Places>, old_mark: Label }
   // The mark can be seen, and nothing changes it.
@@ -113,7 +126,7 @@ fn Items.view(edit self, names: [Name], directory: Directory?, now: Uptime) -> L
 
     edit each_item = @named(name)
     if each_item.entry(name, directory, now, @old_mark) is some(entry) { entries.push(entry) }
-    _ = each_item.view(directory, now)
+    if each_item.view(directory, now) { forgot.wake_all() }
   }
 
   changed.wake_all()
@@ -137,6 +150,18 @@ fn Items.poke(edit self, names: [Name], directory: Directory?, now: Uptime) fail
 // Has a line for each item, or for each directory that it remembers. It doesn't count as a view.
 fn Items.status(self, now: Uptime) -> Text {
   @by_name.map((name, each_item) => each_item.status(name, now)).join("\n")
+}
+
+// Each item's name, with each directory that it remembers.
+fn Items.remembered(self) -> List<(Text, Directory)> {
+  var pairs = List<(Text, Directory)>()
+  for name, each_item in @by_name {
+    for place in each_item.slots {
+      if place.directory is some(directory) { pairs.push((name, directory)) }
+    }
+  }
+
+  pairs
 }
 
 // These three are for the task that runs one of an item's slots, which may still be empty.

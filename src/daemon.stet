@@ -10,6 +10,7 @@ import ./config { Config, Source }
 import ./directory { BadDirectory }
 import ./label { Label }
 import ./layout { Entry }
+import ./lock_files
 import ./places
 import ./protocol { BadRequest, Reply, Request }
 import ./runner { uptime }
@@ -44,6 +45,7 @@ pub fn serve(setup: Config, folder: Path) {
         Net.close(listener)  // Or new clients would wait until the last hung command is killed.
       },
       () => tasks.each_index(setup.items.size, at => run_slots(setup.items[at], locks)),
+      () => lock_files.keep_tidy(locks),
     )
   }
 }

@@ -698,3 +698,49 @@ test "a new directory is marked at once, and isn't run, while 32 others hang" {
     expect runs_of("cat branch") == 32 and not status().contains("/w/33")
   })
 }
+
+fn lock_count() -> Int {
+  main_host().run_function(() => io.list_names("/run/me/statusline/runs").size catch _ { -1 })
+}
+
+fn visit(number: Int) {
+  branch_is("/w/{number}", prints("branch {number}\n"))
+  expect send("line 80 /w/{number}\n") == "ok 14:05\n"
+  wait(100ms)
+  expect send("line 80 /w/{number}\n") == "ok branch {number} | 14:05\n"
+}
+
+test "the directory that was viewed longest ago is forgotten, and so is its lock's file" {
+  with_git("", "", () => {
+    for number in 1..=32 { visit(number) }
+    expect line("80 --in /w/1") == "branch 1 | 14:05"
+    visit(33)
+    lines = status().lines().filter_map(text => copy text.strip_prefix("git in "))
+    expect lines.size == 32 and lines[..2] == ["/w/1: waiting, fresh", "/w/10: waiting, fresh"]
+    expect not lines.has("/w/2: waiting, fresh")
+
+    visit(2)
+    expect lock_count() == 33  // One is the clock's.
+  })
+}
+
+test "no line has another directory's answer, while clients make it forget them in any order" {
+  with_git("", "", () => {
+    for number in 1..=30 { visit(number) }
+    for number in 31..=36 { branch_is("/w/{number}", prints("branch {number}\n")) }
+    sim.set_max_delay(100ms)
+    simulate(only: [], () => {
+      _ = tasks.map([[31, 1, 32], [33, 2, 31], [34, 35, 1], [36, 3, 33]], numbers => {
+        for number in numbers {
+          reply = send("line 80 git /w/{number}\n")
+          expect reply == "ok \n" or reply == "ok branch {number}\n"
+        }
+      })
+    })
+
+    sim.set_max_delay(0ms)
+    wait(10s)
+    for number in 31..=36 { expect line("80 git --in /w/{number}") == "branch {number}" }
+    expect lock_count() == 33
+  })
+}

@@ -1,8 +1,6 @@
 // Runs one item's command, over and over, in a task of its own for each of the item's slots.
-import codec
 import exec
 import io
-import sha256
 import system
 import tasks
 import unix
@@ -11,6 +9,7 @@ import ./board { Board }
 import ./config { Source }
 import ./directory { Directory }
 import ./item { Outcome, Uptime }
+import ./lock_files
 import ./survivors
 
 const max_output_bytes = 64 << 10
@@ -78,10 +77,8 @@ pub fn keep_running(source: Source, slot: Size, locks: Path) {
   }
 }
 
-// A directory's path may be too long for a file's name, so its hash stands in.
 fn lock_of(source: Source, directory: Directory?, locks: Path) -> Path {
-  some(entered) = directory else return "{locks}/{source.name}"
-  "{locks}/{source.name}.{codec.hex(sha256.sha256(entered.path))}"
+  "{locks}/{lock_files.name_of(source.name, directory)}"
 }
 
 // The directory is an argument of its own, so no part of its name is read as code.
@@ -101,7 +98,7 @@ fn shell_arguments(source: Source, directory: Directory?) -> List<Text> {
 fn run_once(source: Source, directory: Directory?, lock_path: Path) -> Outcome {
   claim before exec.start(_, _) { io.File.lock returned _ }
   claim before exec.start(_, _) {
-    any take_lock(_) returned file { last survivors.remain(file) returned false }
+    any lock_files.acquire(_, _) returned file { last survivors.remain(file) returned false }
   }
 
   claim exec.start.calls.size <= 1
@@ -115,7 +112,7 @@ fn run_once(source: Source, directory: Directory?, lock_path: Path) -> Outcome {
   claim before exec.run(_, options, timeout, _, _, _) {
     timeout == source.timeout.length
       and options.group is :tree(_)
-      and any take_lock(path) returned file {
+      and any lock_files.acquire(path, _) returned file {
         path == lock_path
           and any Exec.from_file(handle, _) returned :ok(lock) {
             handle == file.handle and options.extra_fds == [lock.id()]
@@ -129,7 +126,7 @@ fn run_once(source: Source, directory: Directory?, lock_path: Path) -> Outcome {
       or any exec.run failed e { e.result.status is :exited(0) }
   }
 
-  file = take_lock(lock_path) catch e {
+  file = lock_files.acquire(lock_path, lock_wait) catch e {
     return :not_started(if e.reason is :busy { still_alive } else { "{e}" })
   }
 
@@ -163,17 +160,6 @@ fn run_once(source: Source, directory: Directory?, lock_path: Path) -> Outcome {
   _ = as_cleanup(() => survivors.remain(file)) catch _ {}
 
   outcome_of(result)
-}
-
-fn take_lock(path: Path) -> io.File {
-  claim if succeeds {
-    io.open_to_write(path, _) returned result
-      and any io.File.lock(locked, _, shared) returned _ { locked == result and not shared }
-  }
-
-  file = io.open_to_write(path, durable: false)
-  file.lock(lock_wait)
-  file
 }
 
 fn outcome_of(run: exec.RunResult) -> Outcome {

@@ -1,0 +1,66 @@
+import clock { FakeRandom }
+import system { Disks, FakeDisk }
+import tasks
+import unix { FakeProcess }
+import ./board { Items }
+import ./config { Config, Source }
+
+with Fs, Disk, Disks, FileInfo, FileControl = FakeDisk.new(),
+  Process, ProcessControl = FakeProcess.new(),
+  Random = FakeRandom.new(),
+  Board = Items(Config { items: [Source { name: "git", command: "git", per_directory: true }] })
+
+fn leave_file(item: Str, directory: Directory?) -> io.File {
+  io.make_folders("locks")
+  io.open_to_write("locks/{name_of(item, directory)}")
+}
+
+test "only the files of directories that aren't remembered are removed" {
+  _ = Board.view([], Directory("/w/a"), 0s)
+  _ = leave_file("clock", none)
+  for item in ["git", "renamed"] {
+    for path in ["/w/a", "/w/b"] { _ = leave_file(item, Directory(path)) }
+  }
+
+  tidy("locks")
+  expect io.list_names("locks") == ["clock", name_of("git", Directory("/w/a"))]
+}
+
+test "a file stays for as long as a process holds its lock" {
+  held = leave_file("git", Directory("/w/a"))
+  held.lock()
+  _ = leave_file("git", Directory("/w/b"))
+  tidy("locks")
+  expect io.list_names("locks") == [name_of("git", Directory("/w/a"))]
+
+  held.unlock()
+  tidy("locks")
+  expect io.list_names("locks").is_empty()
+}
+
+test "a file stays for as long as the group in its note is alive" {
+  stat = "71 (sh) D 1 70 50 0 -1 4194304 82 0 0 0 0 0 0 0 20 0 1 0 9137\n"
+  io.make_folders("/proc/71")
+  io.save("/proc/71/stat", stat)
+  leave_file("git", Directory("/w/a")).add(stat)
+  ProcessControl.signal_group.answer_next(:done)
+  tidy("locks")
+  expect io.list_names("locks").size == 1
+
+  io.remove_tree("/proc/71")
+  tidy("locks")
+  expect io.list_names("locks").is_empty()
+}
+
+test "a lock that was waited for still keeps others out, if its file was removed meanwhile" {
+  removed = acquire("lock", 0s)
+  (_held, _) = tasks.all(
+    () => acquire("lock", 1s),
+    () => {
+      _ = tasks.sleep(100ms)
+      io.remove("lock")
+      removed.unlock()
+    },
+  )
+  expect acquire("lock", 0s) fails io.Error { reason: :busy, .. }
+}
