@@ -5,6 +5,24 @@ import os
 import socket
 import subprocess
 import time
+from pathlib import Path
+
+# If any part of one of these directory names is run as code, it makes a file named x.
+ODD_NAMES = [
+    "my 100%",
+    os.fsdecode(b"\xff"),
+    "$(touch x)'#{pid}",
+    "n\ntouch\tx",
+    os.fsdecode(b"\xe6';touch x;''\n"),
+    '-P "`touch x`" \\1 #(touch x) %H *,:}\\',
+    "東京\U0010feff",  # The last character is the one that stands for the byte FF in Stet.
+]
+
+
+def make_directory(name, branch):
+    os.mkdir(name)
+    Path(name, "branch").write_text(branch)
+    return os.path.abspath(name)
 
 
 def serve_command(items):
@@ -37,8 +55,8 @@ def wait_for(condition, every=0.05):
 
 
 @contextlib.contextmanager
-def daemon(items):
-    process = subprocess.Popen(serve_command(items))
+def daemon(items, **options):
+    process = subprocess.Popen(serve_command(items), **options)
     try:
         wait_for(lambda: ask("status"))
         yield process

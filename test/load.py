@@ -1,11 +1,13 @@
 #!/usr/bin/env python3
 """Runs the built program, $PROGRAM, with many commands at once. It runs in an empty folder."""
 import contextlib
+import os
 import resource
 import subprocess
 import time
+from urllib.parse import quote
 
-from harness import ask, connect, daemon, serve_command, wait_for
+from harness import ask, connect, daemon, make_directory, serve_command, wait_for
 
 
 def busy_commands_dont_block_each_other():
@@ -54,14 +56,29 @@ def oversized_and_trickled_requests_are_dropped():
         assert ask("status") == "ok i0: not viewed, no answer yet\n"
 
 
+def limit_files(count):
+    return lambda: resource.setrlimit(resource.RLIMIT_NOFILE, (count, count))
+
+
 def more_commands_than_descriptors_are_refused():
-    result = subprocess.run(
-        serve_command([{"command": "sleep 60"}] * 50),
-        preexec_fn=lambda: resource.setrlimit(resource.RLIMIT_NOFILE, (256, 256)),
-        capture_output=True,
-        timeout=10,
-    )
-    assert result.returncode == 1 and b"ulimit -n to be at least 600" in result.stderr, result
+    hung = {"command": "sleep 60"}
+    for items in ([hung] * 50, [hung] * 18 + [{**hung, "per_directory": True}]):
+        result = subprocess.run(
+            serve_command(items), preexec_fn=limit_files(256), capture_output=True, timeout=10
+        )
+        assert result.returncode == 1 and b"ulimit -n to be at least 600" in result.stderr, result
+
+
+def runs_that_hang_in_every_directory_fit_the_limit_on_descriptors():
+    hung = {"command": "echo >> started; exec sleep 60", "timeout": "1m", "per_directory": True}
+    paths = [make_directory(str(number), "") for number in range(33)]
+    with daemon([hung] * 3, preexec_fn=limit_files(100 + 3 * 320)):
+        for path in paths[:32]:
+            assert ask(f"line 80 {quote(path)}") == "ok \n"
+        wait_for(lambda: all(os.path.getsize(f"{path}/started") == 3 for path in paths[:32]))
+        assert ask(f"line 80 {quote(paths[32])}") == "ok i0? | i1? | i2?\n"
+        assert ask("status").count("running") == 96
+    assert not os.path.exists(f"{paths[32]}/started")
 
 
 busy_commands_dont_block_each_other()
@@ -69,3 +86,4 @@ hung_commands_and_silent_clients_delay_nobody()
 the_largest_answers_and_request_are_served()
 oversized_and_trickled_requests_are_dropped()
 more_commands_than_descriptors_are_refused()
+runs_that_hang_in_every_directory_fit_the_limit_on_descriptors()
