@@ -1,0 +1,64 @@
+#!/usr/bin/env python3
+"""Checks that a survivor holds back $PROGRAM's runs in its directory, even a forgotten one."""
+import contextlib
+import itertools
+import os
+import tempfile
+from pathlib import Path
+from urllib.parse import quote
+
+from hangs import COMMAND, HANGS, started, unkillable
+from harness import ask, daemon, make_directory, wait_for
+
+command = f"cat branch || {{ {COMMAND}; }}"
+git = {"name": "git", "command": command, "timeout": "1m", "per_directory": True}
+serials = itertools.count()
+
+
+def visit_others(count):
+    for number in itertools.islice(serials, count):
+        request = f"line 80 {quote(make_directory(str(number), str(number)))}"
+        wait_for(lambda: ask(request) == f"ok {number}\n", every=0.005)
+
+
+def check(hang):
+    # The command only hangs here, where there's no branch.
+    os.chdir(tempfile.mkdtemp(dir=top))
+    here = quote(os.getcwd())
+    Path("hang.py").write_text(hang)
+
+    def is_held_back():
+        ask(f"line 80 {here}")
+        ask(f"poke git {here}")
+        wait_for(lambda: len(started()) > 1 or "an earlier run is still alive" in ask("status"))
+        return len(started()) == 1
+
+    def is_forgotten():
+        visit_others(32)
+        return ask("status").count("fresh") == 32
+
+    with contextlib.ExitStack() as daemons:
+        first = daemons.enter_context(daemon([git]))
+        ask(f"line 80 {here}")
+        wait_for(started)
+        with unkillable(started()[0]):
+            Path("exit").touch()
+            assert is_held_back()
+
+            # It can't be forgotten during a try at its lock, so this may take a few rounds.
+            wait_for(is_forgotten)
+            assert is_held_back()
+
+            first.terminate()
+            first.wait()
+            daemons.enter_context(daemon([git]))
+            visit_others(33)
+            assert is_held_back()
+
+        wait_for(lambda: len(started()) == 2)
+
+
+top = os.getcwd()
+for survivor in ("a child with the run's descriptors", "a child without them"):
+    print(f"{survivor} survives", flush=True)
+    check(HANGS[survivor])
