@@ -8,7 +8,7 @@ from pathlib import Path
 from harness import ask, daemon, wait_for
 
 readme = (Path(__file__).parent.parent / "README.md").read_text(encoding="utf-8")
-[config] = [block for block in re.findall("```json(.*?)```", readme, re.S) if "grep" in block]
+[config] = [block for block in re.findall("```json(.*?)```", readme, re.S) if "raid" in block]
 backup, raid = Path("backup.state"), Path("raid.state")
 os.environ["HOME"] = os.getcwd()
 

@@ -1,13 +1,15 @@
 #!/usr/bin/env python3
 """Shows $PROGRAM's line in a real tmux, with the settings that README.md gives."""
+import contextlib
 import os
 import shutil
 import string
 import subprocess
 import sys
+import time
 from pathlib import Path
 
-from harness import daemon, wait_for
+from harness import ODD_NAMES, daemon, make_directory, wait_for
 
 if not shutil.which("tmux"):
     Path(os.environ["SKIP_FILE"]).write_text("tmux isn't installed")
@@ -18,23 +20,33 @@ def tmux(server, *arguments):
     return subprocess.run(["tmux", "-S", server, *arguments], capture_output=True, text=True).stdout
 
 
-def shown(text):
-    Path("output").write_text(f"<{text}>")
-    with daemon([{"command": "cat output"}]):
+@contextlib.contextmanager
+def session(items):
+    with daemon(items):
         try:
             # One tmux runs in another's pane, where its status line can be read.
             inner = "TMUX= tmux -S inner -f tmux.conf new 'sleep 60'"
             tmux("outer", "-f", "/dev/null", "new", "-d", "-x", "400", inner)
             wait_for(lambda: "<" in tmux("outer", "capture-pane", "-p"))
-            return tmux("outer", "capture-pane", "-p").partition("<")[2].rpartition(">")[0]
+            yield
         finally:
             tmux("inner", "kill-server")
             tmux("outer", "kill-server")
 
 
+def on_screen():
+    return tmux("outer", "capture-pane", "-p").partition("<")[2].rpartition(">")[0]
+
+
+def shown(text):
+    Path("output").write_text(f"<{text}>")
+    with session([{"command": "cat output"}]):
+        return on_screen()
+
+
 readme = (Path(__file__).parent.parent / "README.md").read_text(encoding="utf-8")
 settings = [line for line in readme.splitlines() if line.startswith("set -g ")]
-Path("tmux.conf").write_text("\n".join([*settings, "set -g status-interval 1\n"]))
+Path("tmux.conf").write_text("\n".join(settings) + "\n")
 os.mkdir("path")
 os.symlink(os.environ["PROGRAM"], "path/statusline")
 os.symlink("run", "statusline")
@@ -47,3 +59,20 @@ for text in [
     " ".join("#" * n + rest for n in (1, 2, 3) for rest in ("", "S", "{pid}", "[bold]", "(id)", "東")),
 ]:
     assert (seen := shown(text)) == text, seen
+
+# The line follows the active pane, whatever its directory is called.
+Path("branch").write_text("<top>")
+with session([{"command": "cat branch", "per_directory": True}]):
+    delays = []
+    for number, name in enumerate(ODD_NAMES):
+        os.symlink(make_directory(name, f"<odd {number}>"), f"link{number}")
+        start = time.monotonic()
+        tmux("inner", "split-window" if number % 2 else "new-window", f"cd link{number} && sleep 60")
+        wait_for(lambda: on_screen() == f"odd {number}")
+        delays.append(time.monotonic() - start)
+
+    # A busy machine may hold up a few of them.
+    assert sorted(delays)[len(delays) // 2] < 2.5, delays
+    tmux("inner", "select-window", "-t", ":^")
+    wait_for(lambda: on_screen() == "top")
+assert not list(Path().rglob("x"))
