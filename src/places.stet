@@ -52,6 +52,8 @@ fn Places.slot_serving(self, asked: Directory?) -> Size? {
 
 // Whether there's no room for another directory, even by forgetting one.
 pub fn Places.is_busy(self) -> Bool {
+  claim result == (@slots.size == 32 and every place in @slots { place.item.is_running })
+
   @slots.size == max_directories and @slots.all(place => place.item.is_running)
 }
 
@@ -76,6 +78,17 @@ fn Place.viewed_at(self) -> Uptime { @item.viewed_at else 0s }
 pub fn Places.view(edit self, asked: Directory?, now: Uptime) -> Bool {
   claim @is_after_view(old self, asked, now)
 
+  // It keeps no other directory's command running, and loses track of no run.
+  claim every place in @slots {
+    not @is_per_directory or place.directory == asked or (old @slots).has(place)
+  }
+
+  claim every at, was in old @slots {
+    if was.item.is_running {
+      @slots[at].directory == was.directory and @slots[at].item.is_running
+    }
+  }
+
   if @slot_serving(asked) is some(at) {
     @slots[at].item.view(now)
     return false
@@ -98,6 +111,17 @@ pub fn Places.view(edit self, asked: Directory?, now: Uptime) -> Bool {
 pub fn Places.entry(self, name: Str, asked: Directory?, now: Uptime, old_mark: Label) -> Entry? {
   claim (result is none) == @is_left_out(asked, now)
   claim if result is some(entry) { @appears_as(entry, name, asked, now, old_mark) }
+
+  // It's never another directory's answer, and it's nothing at all if the request has no directory.
+  claim if @is_per_directory and result is some(entry) {
+    asked is not none
+      and (entry == item.marked_name(name, 0, old_mark) or any place in @slots {
+        place.directory == asked and place.item.appears_as(entry, name, now, old_mark)
+      })
+  }
+
+  // An ordinary item ignores the directory.
+  claim if not @is_per_directory { result == @slots[0].item.entry(name, now, old_mark) }
 
   if @slot_serving(asked) is some(at) { return @slots[at].item.entry(name, now, old_mark) }
   if asked is not none and @is_busy() { item.marked_name(name, 0, old_mark) } else { none }
