@@ -143,7 +143,15 @@ fn Items.poke(edit self, names: [Name], directory: Directory?, now: Uptime) fail
   }
 
   @check_known(names)
-  for name in names { @named(name).poke(directory, now) }
+  poked = Set<Text>.of(names).keys()
+  for done, name in poked {
+    invariant every key in poked[..done] {
+      @by_name.get(key) is some(item) and item.is_poked(directory, now)
+    }
+
+    @named(name).poke(directory, now)
+  }
+
   changed.wake_all()
 }
 

@@ -40,6 +40,20 @@ def the_largest_answers_and_request_are_served():
         assert ask(request) == "ok " + "x" * 65536 + "\n"
 
 
+def the_largest_requests_for_the_longest_directories_are_served():
+    paths = ["/" + "%FF" * 4092 + f"{number:02}" for number in range(32)]
+    with daemon([{"command": "echo x", "per_directory": True}]):
+        for path in paths:
+            wait_for(lambda: ask(f"line 80 {path}") == "ok i0?\n", every=0.005)
+        assert ask("status").count("failed") == 32
+
+        names = " i0" * 345_000
+        start = time.monotonic()
+        assert ask(f"line 80{names} {paths[0]}") == "ok i0?\n"
+        assert ask(f"poke{names} {paths[0]}") == "ok \n"
+        assert time.monotonic() - start < 1
+
+
 def oversized_and_trickled_requests_are_dropped():
     with daemon([{"command": "echo x"}]):
         with contextlib.suppress(BrokenPipeError, ConnectionResetError):
@@ -84,6 +98,7 @@ def runs_that_hang_in_every_directory_fit_the_limit_on_descriptors():
 busy_commands_dont_block_each_other()
 hung_commands_and_silent_clients_delay_nobody()
 the_largest_answers_and_request_are_served()
+the_largest_requests_for_the_longest_directories_are_served()
 oversized_and_trickled_requests_are_dropped()
 more_commands_than_descriptors_are_refused()
 runs_that_hang_in_every_directory_fit_the_limit_on_descriptors()
