@@ -3,12 +3,14 @@
 ## Open questions about the spec
 - Should `poke NAME --in ''` poke every directory, or none? The ticket says that an empty DIR means
   no directory, but only of `line`. For now it's the same as leaving `--in` out, so it pokes them all.
+- Is it enough that `--in` never waits for a dead disk? Without it, a client whose own directory is on
+  one may wait before it asks, since Stet can only name that directory by looking up `.`.
 
 ## Rules that must always hold
 1. My line is never wider than I asked for.
 2. My line never has part of a character in it, or anything that would move my cursor.
 3. A more important item is never hidden while a less important one that takes as much room is shown.
-4. A hung command or directory never makes me wait for my line, or holds up another directory's runs.
+4. A hung command or directory never delays a reply, or holds up another directory's runs.
 5. A command never runs twice at once in one directory, even if that directory was forgotten or the
    daemon restarted, apart from README.md's limits.
 6. An old answer never passes for a fresh one, even when that answer was blank.

@@ -208,7 +208,7 @@ pub spec fn Places.appears_as(
 
 spec fn Places.may_forget(self, at: Int) -> Bool {
   0 <= at < @slots.size and not @slots[at].item.is_running and every other in @slots {
-    other.item.is_running or @slots[at].viewed_at() <= other.viewed_at()
+    other.item.is_running or (@slots[at].item.viewed_at else 0s) <= (other.item.viewed_at else 0s)
   }
 }
 
