@@ -741,6 +741,12 @@ test "no line has another directory's answer, while clients make it forget them 
     sim.set_max_delay(0ms)
     wait(10s)
     for number in 31..=36 { expect line("80 git --in /w/{number}") == "branch {number}" }
+    expect status().count("waiting, fresh") == 33 and lock_count() <= 33
+
+    // A slow sweep may remove the idle file of a directory that has come back. Its next run makes
+    // another.
+    expect run_command("poke git") == CommandResult {}
+    wait(1s)
     expect lock_count() == 33
   })
 }
