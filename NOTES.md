@@ -1,16 +1,18 @@
 # Notes
 
 ## Open questions about the spec
-- Should `poke NAME --in ''` poke every directory, or none? The ticket says that an empty DIR means
-  no directory, but only of `line`. For now it's the same as leaving `--in` out, so it pokes them all.
-- Is it enough that `--in` never waits for a dead disk? Without it, a client whose own directory is on
-  one may wait before it asks, since Stet can only name that directory by looking up `.`.
+- What should a line be if it's too narrow even for the count alone, as `line 1` is for `+2`? Rule 1
+  comes first, and part of a number would be a wrong one. For now it's the line that I'd get without
+  `more_mark`, which may be empty, and doesn't say that there's more.
+- Should the count ever give way to an item? The ticket makes no exception, so for now it doesn't.
+  Where only `14:05` fits, and one other item is hidden, the line is `+2`.
 
 ## Rules that must always hold
 1. My line is never wider than I asked for.
 2. My line never has part of a character in it, or anything that would move my cursor.
 3. A more important item is never hidden while a less important one that takes as much room is shown.
-4. A hung command or directory never delays a reply, or holds up another directory's runs.
+4. A hung command or directory never delays a reply, or holds up another directory's runs. Only a
+   client without `--in` may wait, before it asks, if its own directory is on a dead disk.
 5. A command never runs twice at once in one directory, even if that directory was forgotten or the
    daemon restarted, apart from README.md's limits.
 6. An old answer never passes for a fresh one, even when that answer was blank.
@@ -23,11 +25,18 @@
 13. A per-directory command runs in the directory that was asked for, or not at all.
 14. No part of a directory's name is ever run as code, by the program or by README.md's settings.
 15. Neither the daemon's memory nor its folder grows with the number of directories that I've visited.
+16. The count at the end of my line is exactly how many of the items that I asked for are hidden for
+    lack of room, and is never 0.
+17. Without `more_mark`, or when every short form fits, my line has no count and gives up no room for one.
 
 ## Other rules
 - A form is shown whole or not at all, and is never cut to fit. The old mark counts toward its room.
 - Items appear in the config's order, or once each in the order that the client names them. Between
   items of equal importance, the one on the left gets the room.
+- With `more_mark`, a line that hides items ends with their count, unless that alone is too wide. The
+  count gets its room before any item, and takes only as much as its digits need.
+- An item that has nothing to show isn't counted. One that's old, or would appear by its name, is.
+  The count never carries the old mark.
 - Colors and other escape sequences are dropped from every line, as are control characters. A
   sequence ends with its line. A tab becomes a space, and bytes that aren't UTF-8 become U+FFFD.
 - A joined emoji is as wide as the sum of its parts, so the line may come out a little short. A
@@ -56,6 +65,7 @@
   On the socket, hex digits may be in either case, and only `%` and whitespace have to be escaped.
 - A bad directory is refused even if the request names only ordinary items. A poke of an ordinary
   item takes effect whatever directory it names.
+- `poke NAME --in ''` pokes every directory, as if `--in` were left out.
 - A run counts as under way, so that its directory can't be forgotten, while it waits for its lock
   and while it's being killed.
 - An answer's age counts from the end of its run, and includes time that the machine spends
