@@ -9,7 +9,7 @@ import ./board { Board, Items }
 import ./config { Config, Source }
 import ./directory { BadDirectory }
 import ./label { Label }
-import ./layout { Entry }
+import ./layout { Entry, Style }
 import ./lock_files
 import ./places
 import ./protocol { BadRequest, Reply, Request }
@@ -24,9 +24,9 @@ const files_for_clients = 100
 
 // Serves until the task is canceled, and then stops the commands that are running.
 pub fn serve(setup: Config, folder: Path) {
-  // The board, and the separator that each client gets, come from the config.
+  // The board, and the style that each client gets, come from the config.
   claim before Items.new(given) { given == setup }
-  claim before serve_client(_, separator) { separator == Label(setup.separator) }
+  claim before serve_client(_, style) { style.separator == Label(setup.separator) }
 
   check_file_limit(setup.items.sum(source => places.slot_count(source.per_directory)))
   io.make_private_folders(folder, durable: false)
@@ -37,11 +37,11 @@ pub fn serve(setup: Config, folder: Path) {
   locks: Path = "{folder}/runs"
   io.make_private_folders(locks, durable: false)
   listener = net.listen_at("{folder}/socket")
-  separator = Label(setup.separator)
+  style = Style { separator: Label(setup.separator), more_mark: none }
   with Board = Items(setup) {
     _ = tasks.all(
       () => {
-        tasks.workers(() => listener.next_client(), client => serve_client(client, separator))
+        tasks.workers(() => listener.next_client(), client => serve_client(client, style))
         Net.close(listener)  // Or new clients would wait until the last hung command is killed.
       },
       () => tasks.each_index(setup.items.size, at => run_slots(setup.items[at], locks)),
@@ -68,7 +68,7 @@ fn check_file_limit(run_count: Int) {
   }
 }
 
-fn serve_client(client: net.Conn, separator: Label) {
+fn serve_client(client: net.Conn, style: Style) {
   // Nothing is done for another user, or sent to one.
   claim before reply_to(_, _) { protocol.is_same_user(client) returned true }
   claim before net.Conn.add(to, _) { protocol.is_same_user(to) returned true }
@@ -80,7 +80,7 @@ fn serve_client(client: net.Conn, separator: Label) {
   claim net.Conn.add.calls.size <= 1
   claim before net.Conn.add(_, sent) {
     any reply_to(line, given) returned reply {
-      given == separator
+      given == style
         and sent == reply.encode()
         and any net.Conn.next_line(from, lines, _) returned true {
           from == client and line == lines.line()
@@ -93,20 +93,20 @@ fn serve_client(client: net.Conn, separator: Label) {
   // A client that stalls or goes away has nobody to hear about it.
   tasks.limit_waits(client_time, () => {
     var lines = streams.LineReader.new_fail_fast(protocol.max_request_bytes)
-    if client.next_line(edit lines) { client.add(reply_to(lines.line(), separator).encode()) }
+    if client.next_line(edit lines) { client.add(reply_to(lines.line(), style).encode()) }
   }) catch _ {}
 }
 
 // The text is the whole characters of a fair line.
-spec fn is_fair_text(text: [u8], entries: [Entry], separator: Label, width: Int) -> Bool {
+spec fn is_fair_text(text: [u8], entries: [Entry], style: Style, width: Int) -> Bool {
   any line: Label {
     utf8_chars(text) == line.chars.map(c => Int(c))
-      and layout.is_fair_line(line, entries, separator, width)
+      and layout.is_fair_line(line, entries, style, width)
   }
 }
 
 // It can use only the board and the clock, and neither can wait, so no command can delay a reply.
-fn reply_to(line: [u8], separator: Label) -> Reply uses Board, Process.read_clock {
+fn reply_to(line: [u8], style: Style) -> Reply uses Board, Process.read_clock {
   // The board is told the time of this request.
   claim before Board.view(_, _, now) { last uptime returned now }
   claim before Board.poke(_, _, now) { last uptime returned now }
@@ -116,7 +116,7 @@ fn reply_to(line: [u8], separator: Label) -> Reply uses Board, Process.read_cloc
   claim if protocol.parse_request(line) returns :line(width, names, directory) {
     match result {
       :ok(text) => any Board.view(viewed, viewed_in, _) returned entries {
-        viewed == names and viewed_in == directory and is_fair_text(text, entries, separator, width)
+        viewed == names and viewed_in == directory and is_fair_text(text, entries, style, width)
       }
       :error(_) => Board.view(names, _, _) failed _
     }
@@ -140,13 +140,13 @@ fn reply_to(line: [u8], separator: Label) -> Reply uses Board, Process.read_cloc
     }
   }
 
-  carry_out(request, separator) catch e { :error("no item is named {e.name}") }
+  carry_out(request, style) catch e { :error("no item is named {e.name}") }
 }
 
-fn carry_out(request: Request, separator: Label) -> Reply {
+fn carry_out(request: Request, style: Style) -> Reply {
   match request {
     :line(width, names, directory) =>
-      :ok(layout.compose(Board.view(names, directory, uptime()), separator, width).text())
+      :ok(layout.compose(Board.view(names, directory, uptime()), style, width).text())
     :poke(names, directory) => {
       Board.poke(names, directory, uptime())
       :ok("")

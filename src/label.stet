@@ -43,6 +43,22 @@ pub fn Label.new(text: Str) -> Label {
   label
 }
 
+pub fn Label.of_number(number: Size) -> Label {
+  claim result.chars == digits_of(number) and result.columns == digit_count(number)
+
+  var label = Label.empty()
+  for digit in "{number}".bytes { label.push(Char(digit)) }
+  label
+}
+
+pub spec fn digits_of(number: Int) -> [Char] { decimal(number).map(digit => Char(digit)) }
+
+pub fn digit_count(number: Size) -> Size {
+  claim result == decimal(number).size
+
+  if number < 10 { 1 } else { 1 + digit_count(number / 10) }
+}
+
 fn Label.push(edit self, c: Char) {
   proved require not c.is_unsafe_to_print()
 

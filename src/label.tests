@@ -8,6 +8,12 @@ expect Label("\u{6dd}١").columns == 2  // The end of a verse, in Arabic
 expect Label("㉌").columns == 2
 expect Label("\u{6dd}").is_visible() and not Label("\u{fe0f}").is_visible()
 
+test "a number is written in decimal, and takes a column for each digit" {
+  number: Size = each(0, 9, 10, 99, 100, 1234567890, 1 << 56)
+  expect Label.of_number(number) == Label("{number}")
+  expect digit_count(number) == Label("{number}").columns
+}
+
 test "ordinary text is kept as it is" {
   text = each("", " a | b ", "東京 e\u{301} [31m", "👩\u{200d}💻")
   expect Label(text).text() == text

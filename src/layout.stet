@@ -1,7 +1,11 @@
 // Chooses what to shorten or hide, so that the most important answers fit in a line.
 import ./label { Label }
 
-pub data Entry { long: Label, short: Label, importance: Int } where short.columns <= long.columns
+pub data Entry { long: Label, short: Label, importance: Int }
+  where 0 < short.columns <= long.columns
+
+// With a `more_mark`, a line that hides entries ends with that mark and their number.
+pub data Style { separator: Label, more_mark: Label? }
 
 type Form = hidden | short | long
 data Slot { entry: Entry, form: Form }
@@ -22,6 +26,17 @@ spec fn cost(slot: Slot, gap: Int) -> Int {
 
 spec fn total_cost(slots: [Slot], gap: Int) -> Int { slots.sum(slot => cost(slot, gap)) }
 
+fn hidden_count(slots: [Slot]) -> Size { slots.count(slot => slot.form is :hidden) }
+
+// The count pays for a separator too. With no mark there's no count.
+fn count_cost(mark: Label?, hidden: Size, gap: Size) -> Int {
+  if mark is some(given) { gap + given.columns + label.digit_count(hidden) } else { 0 }
+}
+
+fn all_fit(entries: [Entry], width: Size, gap: Size) -> Bool {
+  entries.sum(entry => entry.short.columns + gap) <= width + gap
+}
+
 // A more important entry is never hidden while a less important one that takes as much room is
 // shown.
 spec fn respects_importance(slots: [Slot]) -> Bool {
@@ -34,13 +49,20 @@ spec fn respects_importance(slots: [Slot]) -> Bool {
   }
 }
 
-// Nothing is hidden or shortened while there's room for more of it.
-spec fn wastes_no_room(slots: [Slot], width: Int, gap: Int) -> Bool {
+// Nothing is hidden or shortened while there's room for more of it, beside the count that the line
+// would then have.
+spec fn wastes_no_room(slots: [Slot], mark: Label?, width: Int, gap: Size) -> Bool {
+  hidden = hidden_count(slots)
   every slot in slots {
     match slot.form {
-      :hidden => total_cost(slots, gap) + slot.entry.short.columns > width
-      :short =>
-        total_cost(slots, gap) - slot.entry.short.columns + slot.entry.long.columns > width + gap
+      :hidden => hidden > 0
+        and total_cost(slots, gap) + count_cost(mark, hidden - 1, gap) + slot.entry.short.columns
+          > width
+      :short => total_cost(slots, gap)
+          + count_cost(mark, hidden, gap)
+          - slot.entry.short.columns
+          + slot.entry.long.columns
+        > width + gap
       :long => true
     }
   }
@@ -72,20 +94,24 @@ fn rank(entries: [Entry]) -> List<Size> {
 }
 
 // Shows every short form that fits, and only then spends what's left on long forms. Both passes go
-// from the most important entry down.
-fn choose_forms(entries: [Entry], width: Size, gap: Size) -> List<Slot> {
+// from the most important entry down. With a mark, they leave room for the count.
+fn choose_forms(entries: [Entry], mark: Label?, width: Size, gap: Size) -> List<Slot> {
+  proved require count_cost(mark, entries.size, gap) <= width + gap
   claim result.size == entries.size
   claim every at in 0..entries.size { result[at].entry == entries[at] }
-  claim total_cost(result, gap) <= width + gap
+  claim total_cost(result, gap) + count_cost(mark, hidden_count(result), gap) <= width + gap
   claim respects_importance(result)
-  claim wastes_no_room(result, width, gap)
+  claim wastes_no_room(result, mark, width, gap)
 
   order = rank(entries)
-  var slots = entries.map(entry => Slot { entry, form: :hidden }), spare = width + gap
+  var slots = entries.map(entry => Slot { entry, form: :hidden }), hidden = entries.size
+  var spare = width + gap - count_cost(mark, hidden, gap)
   for done, at in order {
     invariant slots.size == entries.size
       and every i in 0..slots.size { slots[i].entry == entries[i] }
-    invariant spare >= 0 and spare + total_cost(slots, gap) == width + gap
+    invariant hidden == hidden_count(slots)
+    invariant spare >= 0
+      and spare + total_cost(slots, gap) + count_cost(mark, hidden, gap) == width + gap
     invariant every i in 0..slots.size {
       if slots[i].form is not :hidden { order[..done].has(i) }
     }
@@ -94,15 +120,20 @@ fn choose_forms(entries: [Entry], width: Size, gap: Size) -> List<Slot> {
       if slots[i].form is :hidden { is_crowded_out(entries[i], slots, spare, gap) }
     }
 
-    needed = entries[at].short.columns + gap
+    // Showing one more may take a digit off the count.
+    saved = count_cost(mark, hidden, gap) - count_cost(mark, hidden - 1, gap)
+    needed = entries[at].short.columns + gap - saved
     if needed <= spare {
       slots[at].form = :short
+      hidden -= 1
       spare -= needed
     }
   }
 
   for done, at in order {
-    invariant spare >= 0 and spare + total_cost(slots, gap) == width + gap
+    invariant hidden == hidden_count(slots)
+    invariant spare >= 0
+      and spare + total_cost(slots, gap) + count_cost(mark, hidden, gap) == width + gap
     invariant every i in 0..slots.size {
       if slots[i].form is :hidden { is_crowded_out(entries[i], slots, spare, gap) }
     }
@@ -162,20 +193,58 @@ fn join(slots: [Slot], separator: Label) -> Label {
   line
 }
 
+// The line has the chosen forms, then the mark and how many are hidden, with a separator between
+// each two, and nothing else.
+spec fn spells_out_with_count(line: Label, slots: [Slot], separator: Label, mark: Label) -> Bool {
+  separator.chars + line.chars
+    == spelled(slots, separator.chars)
+      + separator.chars
+      + mark.chars
+      + label.digits_of(hidden_count(slots))
+}
+
+fn join_with_count(slots: [Slot], separator: Label, mark: Label) -> Label {
+  claim spells_out_with_count(result, slots, separator, mark)
+
+  hidden = hidden_count(slots)
+  var line = join(slots, separator)
+  if hidden < slots.size { line.add(separator) }
+  line.add(mark)
+  line.add(Label.of_number(hidden))
+  line
+}
+
 // All that's promised of a line: it fits, and it spells out a fair choice of these entries' forms.
-pub spec fn is_fair_line(line: Label, entries: [Entry], separator: Label, width: Int) -> Bool {
+// If it hides any and there's a mark, it counts them, unless the count alone would be too wide.
+pub spec fn is_fair_line(line: Label, entries: [Entry], style: Style, width: Int) -> Bool {
+  gap = style.separator.columns
   line.columns <= width and any slots: List<Slot> {
     slots.size == entries.size
       and every at in 0..entries.size { slots[at].entry == entries[at] }
       and respects_importance(slots)
-      and wastes_no_room(slots, width, separator.columns)
-      and spells_out(line, slots, separator)
+      and if style.more_mark is some(mark)
+          and hidden_count(slots) > 0
+          and mark.columns + decimal(entries.size).size <= width {
+            entries.sum(entry => entry.short.columns + gap) > width + gap
+              and wastes_no_room(slots, mark, width, gap)
+              and spells_out_with_count(line, slots, style.separator, mark)
+          } else {
+            wastes_no_room(slots, none, width, gap) and spells_out(line, slots, style.separator)
+          }
   }
 }
 
-pub fn compose(entries: [Entry], separator: Label, width: Size) -> Label {
+pub fn compose(entries: [Entry], style: Style, width: Size) -> Label {
   claim result.columns <= width
-  claim is_fair_line(result, entries, separator, width)
+  claim is_fair_line(result, entries, style, width)
 
-  join(choose_forms(entries, width, separator.columns), separator)
+  // No line with a count is narrower than the one that hides everything.
+  gap = style.separator.columns
+  if style.more_mark is some(mark)
+      and not all_fit(entries, width, gap)
+      and count_cost(mark, entries.size, gap) <= width + gap {
+    return join_with_count(choose_forms(entries, mark, width, gap), style.separator, mark)
+  }
+
+  join(choose_forms(entries, none, width, gap), style.separator)
 }
