@@ -45,6 +45,7 @@ pub data Config is Json {
   items: List<Source>,
   separator: Text = " | ",
   old_mark: Mark = "?",
+  more_mark: Mark? = none,
   idle_after: Period = Period { length: 1m },
 } where has_distinct_names(items), "two items have the same name"
 

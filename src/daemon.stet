@@ -26,7 +26,12 @@ const files_for_clients = 100
 pub fn serve(setup: Config, folder: Path) {
   // The board, and the style that each client gets, come from the config.
   claim before Items.new(given) { given == setup }
-  claim before serve_client(_, style) { style.separator == Label(setup.separator) }
+  claim before serve_client(_, style) {
+    style.separator == Label(setup.separator) and match setup.more_mark {
+      some(mark) => style.more_mark == Label(mark)
+      none => style.more_mark is none
+    }
+  }
 
   check_file_limit(setup.items.sum(source => places.slot_count(source.per_directory)))
   io.make_private_folders(folder, durable: false)
@@ -37,7 +42,11 @@ pub fn serve(setup: Config, folder: Path) {
   locks: Path = "{folder}/runs"
   io.make_private_folders(locks, durable: false)
   listener = net.listen_at("{folder}/socket")
-  style = Style { separator: Label(setup.separator), more_mark: none }
+  style = Style {
+    separator: Label(setup.separator),
+    more_mark: setup.more_mark.map(mark => Label(mark)),
+  }
+
   with Board = Items(setup) {
     _ = tasks.all(
       () => {

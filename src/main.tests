@@ -750,3 +750,109 @@ test "no line has another directory's answer, while clients make it forget them 
     expect lock_count() == 33
   })
 }
+
+const plus = `"more_mark": "+", `
+const song_load_clock = """
+  \{"name": "song", "command": "player"}, \{"name": "load", "command": "uptime"},
+  \{"name": "clock", "command": "date"}
+  """
+
+// No command has run yet. `top` is more settings.
+fn with_items(top: Str, items: Str, scene: fn()) {
+  with_config("\{{top}\"items\": [{items}]}", _ => {
+    answers("player", "Bohemian Rhapsody - Queen\n")
+    answers("uptime", "load 0.52\n0.52\n1\n")
+    answers("date", "14:05\n14:05\n10\n")
+    scene()
+  })
+}
+
+test "a line ends with a count just when it hides an item and the config has a mark" {
+  (top, narrow) = each((plus, "load 0.52 | 14:05 | +1"), ("", "load 0.52 | 14:05"))
+  with_items(top, song_load_clock, () => {
+    warm_up()
+    expect tasks.map([45, 40, 30], width => line("{width}")) == [
+      "Bohemian Rhapsody - Queen | load 0.52 | 14:05",
+      "Bohemian Rhapsody - Queen | 0.52 | 14:05",
+      narrow,
+    ]
+  })
+}
+
+test "only the items that are asked for are counted, once each" {
+  with_items(plus, song_load_clock, () => {
+    warm_up()
+    expect line("20 song clock song") == "14:05 | +1"
+    expect line("20 song") == "+1" and line("20 clock") == "14:05"
+    expect send("line 20 song clock\n") == "ok 14:05 | +1\n"
+    expect line("5 song clock") == "+2" and line("1 song clock") == ""
+  })
+}
+
+test "an item with nothing to show isn't counted, and an old answer is" {
+  with_items(plus, song_load_clock, () => {
+    Exec.register("/bin/sh", Script { steps: [:sleep(3s)] }, ["player"])
+    warm_up()
+    expect line("30") == "load 0.52 | 14:05" and status().starts_with("song: running, no answer")
+    wait(3s)
+    expect line("30") == "load 0.52 | 14:05" and status().starts_with("song: waiting, nothing to")
+
+    for script in [prints("Bohemian Rhapsody - Queen\n"), Script { code: 1 }] {
+      Exec.register("/bin/sh", script, ["player"])
+      expect run_command("poke song") == CommandResult {}
+      wait(1s)
+      expect line("30") == "load 0.52 | 14:05 | +1"
+    }
+
+    expect line("30 song") == "Bohemian Rhapsody - Queen?"
+  })
+}
+
+test "an item that would appear by its name is counted" {
+  backup = `{"name": "nightly-offsite-backup", "command": "backup"}`
+  with_items(plus, "{song_load_clock}, {backup}", () => {
+    Exec.register("/bin/sh", Script { code: 1 }, ["backup"])
+    warm_up()
+    expect line("31 nightly-offsite-backup clock") == "nightly-offsite-backup? | 14:05"
+    expect line("20 nightly-offsite-backup clock") == "14:05 | +1"
+  })
+}
+
+test "a per-directory item is counted by its answer for the directory that's asked for" {
+  git = `{"name": "git", "command": "cat branch", "per_directory": true}`
+  with_items(plus, "{git}, {song_load_clock}", () => {
+    branch_is("/w/a", prints("main\n"))
+    branch_is("/w/b", prints("feature/rework-the-login-page\n"))
+    for directory in ["/w/a", "/w/b"] { _ = line("80 --in {directory}") }
+    wait(1s)
+    expect line("30 --in /w/a") == "main | load 0.52 | 14:05 | +1"
+    expect line("30 --in /w/b") == "load 0.52 | 14:05 | +2"
+    expect line("30 --in ''") == "load 0.52 | 14:05 | +1"
+  })
+}
+
+test "a count may have two digits" {
+  songs = List.filled_by(12, at => `{"command": "player", "name": "song` + "{at}" + `"}, `)
+  with_items(plus, songs.join("") + `{"name": "clock", "command": "date"}`, () => {
+    warm_up()
+    expect line("20") == "14:05 | +12" and line("10") == "+13"
+  })
+}
+
+// An unfinished escape sequence mustn't swallow the number.
+test "the count has the config's separator and its cleaned mark" {
+  mark = each("…", `\u001b[2m…\n`, `…\u001b[`)
+  with_items(`"separator": " · ", "more_mark": "` + mark + `", `, song_load_clock, () => {
+    warm_up()
+    expect line("30") == "load 0.52 · 14:05 · …1"
+  })
+}
+
+test "the daemon doesn't start with a more_mark that isn't visible" {
+  setup = `{"items": [], "more_mark": "` + each("", " ", `\u001b[2m`) + `"}`
+  scenarios.run(main, autostart: false, files: [("config.json", setup)], () => {
+    result = run_command("--folder /run/me serve --config config.json")
+    expect result.exit_code == 2
+    expect result.stderr.contains("more_mark") and result.stderr.contains("must be visible")
+  })
+}
