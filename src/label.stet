@@ -44,10 +44,16 @@ pub fn Label.new(text: Str) -> Label {
 }
 
 pub fn Label.of_number(number: Size) -> Label {
-  claim result.chars == digits_of(number) and result.columns == digit_count(number)
+  claim result.chars == digits_of(number) and result.columns == decimal(number).size
 
   var label = Label.empty()
-  for digit in "{number}".bytes { label.push(Char(digit)) }
+  digits = "{number}"
+  for at, digit in digits.bytes {
+    invariant label.chars == digits.bytes[..at].map(done => Char(done)) and label.columns == at
+
+    label.push(Char(digit))
+  }
+
   label
 }
 
@@ -56,7 +62,23 @@ pub spec fn digits_of(number: Int) -> [Char] { decimal(number).map(digit => Char
 pub fn digit_count(number: Size) -> Size {
   claim result == decimal(number).size
 
-  if number < 10 { 1 } else { 1 + digit_count(number / 10) }
+  var count = 1, rest = number
+  while rest >= 10 {
+    invariant count - 1 + decimal(rest).size == decimal(number).size
+
+    count += 1
+    rest /= 10
+  }
+
+  count
+}
+
+pub proof fn next_has_at_most_one_more_digit(number: Int) {
+  require number >= 0
+  decreases number
+  claim decimal(number).size <= decimal(number + 1).size <= decimal(number).size + 1
+
+  if number >= 10 { next_has_at_most_one_more_digit(number / 10) }
 }
 
 fn Label.push(edit self, c: Char) {

@@ -26,15 +26,24 @@ spec fn cost(slot: Slot, gap: Int) -> Int {
 
 spec fn total_cost(slots: [Slot], gap: Int) -> Int { slots.sum(slot => cost(slot, gap)) }
 
-fn hidden_count(slots: [Slot]) -> Size { slots.count(slot => slot.form is :hidden) }
-
-// The count pays for a separator too. With no mark there's no count.
-fn count_cost(mark: Label?, hidden: Size, gap: Size) -> Int {
-  if mark is some(given) { gap + given.columns + label.digit_count(hidden) } else { 0 }
+// What it would cost to show every entry in its short form.
+spec fn least_cost(entries: [Entry], gap: Int) -> Int {
+  entries.sum(entry => entry.short.columns + gap)
 }
 
-fn all_fit(entries: [Entry], width: Size, gap: Size) -> Bool {
-  entries.sum(entry => entry.short.columns + gap) <= width + gap
+spec fn hidden_cost(slots: [Slot], gap: Int) -> Int {
+  slots.sum(slot => if slot.form is :hidden { slot.entry.short.columns + gap } else { 0 })
+}
+
+spec fn hidden_count(slots: [Slot]) -> Int { slots.count(slot => slot.form is :hidden) }
+
+proof fn nothing_hidden_costs_nothing(slots: [Slot], gap: Int) {
+  claim if hidden_count(slots) == 0 { hidden_cost(slots, gap) == 0 }
+}
+
+// The count pays for a separator too. With no mark there's no count.
+spec fn count_cost(mark: Label?, hidden: Int, gap: Int) -> Int {
+  if mark is some(given) { gap + given.columns + decimal(hidden).size } else { 0 }
 }
 
 // A more important entry is never hidden while a less important one that takes as much room is
@@ -51,13 +60,14 @@ spec fn respects_importance(slots: [Slot]) -> Bool {
 
 // Nothing is hidden or shortened while there's room for more of it, beside the count that the line
 // would then have.
-spec fn wastes_no_room(slots: [Slot], mark: Label?, width: Int, gap: Size) -> Bool {
+spec fn wastes_no_room(slots: [Slot], mark: Label?, width: Int, gap: Int) -> Bool {
   hidden = hidden_count(slots)
   every slot in slots {
     match slot.form {
-      :hidden => hidden > 0
-        and total_cost(slots, gap) + count_cost(mark, hidden - 1, gap) + slot.entry.short.columns
-          > width
+      :hidden => total_cost(slots, gap)
+          + count_cost(mark, hidden - 1, gap)
+          + slot.entry.short.columns
+        > width
       :short => total_cost(slots, gap)
           + count_cost(mark, hidden, gap)
           - slot.entry.short.columns
@@ -68,10 +78,12 @@ spec fn wastes_no_room(slots: [Slot], mark: Label?, width: Int, gap: Size) -> Bo
   }
 }
 
-// Even in its short form, this entry wouldn't fit in the spare room, nor in that and the place of
-// any one less important entry.
-spec fn is_crowded_out(entry: Entry, slots: [Slot], spare: Int, gap: Int) -> Bool {
-  entry.short.columns + gap > spare and every other in slots {
+// Even in its short form, this entry wouldn't fit in the spare room and what showing it would take
+// off the count, nor in the spare room and the place of any one less important entry.
+spec fn is_crowded_out(entry: Entry, slots: [Slot], mark: Label?, spare: Int, gap: Int) -> Bool {
+  hidden = hidden_count(slots)
+  saved = count_cost(mark, hidden, gap) - count_cost(mark, hidden - 1, gap)
+  entry.short.columns + gap > spare + saved and every other in slots {
     if other.entry.importance < entry.importance {
       entry.short.columns + gap > spare + cost(other, gap)
     }
@@ -93,6 +105,12 @@ fn rank(entries: [Entry]) -> List<Size> {
   order
 }
 
+fn room_for_count(mark: Label?, hidden: Size, gap: Size) -> Int {
+  claim result == count_cost(mark, hidden, gap)
+
+  if mark is some(given) { gap + given.columns + label.digit_count(hidden) } else { 0 }
+}
+
 // Shows every short form that fits, and only then spends what's left on long forms. Both passes go
 // from the most important entry down. With a mark, they leave room for the count.
 fn choose_forms(entries: [Entry], mark: Label?, width: Size, gap: Size) -> List<Slot> {
@@ -102,26 +120,35 @@ fn choose_forms(entries: [Entry], mark: Label?, width: Size, gap: Size) -> List<
   claim total_cost(result, gap) + count_cost(mark, hidden_count(result), gap) <= width + gap
   claim respects_importance(result)
   claim wastes_no_room(result, mark, width, gap)
+  claim if hidden_count(result) == 0 { least_cost(entries, gap) <= width + gap }
+  claim if mark is none and least_cost(entries, gap) <= width + gap { hidden_count(result) == 0 }
 
   order = rank(entries)
   var slots = entries.map(entry => Slot { entry, form: :hidden }), hidden = entries.size
-  var spare = width + gap - count_cost(mark, hidden, gap)
+  var spare = width + gap - room_for_count(mark, hidden, gap)
   for done, at in order {
     invariant slots.size == entries.size
       and every i in 0..slots.size { slots[i].entry == entries[i] }
     invariant hidden == hidden_count(slots)
     invariant spare >= 0
       and spare + total_cost(slots, gap) + count_cost(mark, hidden, gap) == width + gap
+    invariant total_cost(slots, gap) + hidden_cost(slots, gap) == least_cost(entries, gap)
+    invariant if mark is none and least_cost(entries, gap) <= width + gap {
+      hidden == entries.size - done
+    }
+
     invariant every i in 0..slots.size {
       if slots[i].form is not :hidden { order[..done].has(i) }
     }
 
     invariant every i in order[..done] {
-      if slots[i].form is :hidden { is_crowded_out(entries[i], slots, spare, gap) }
+      if slots[i].form is :hidden { is_crowded_out(entries[i], slots, mark, spare, gap) }
     }
 
     // Showing one more may take a digit off the count.
-    saved = count_cost(mark, hidden, gap) - count_cost(mark, hidden - 1, gap)
+    proof label.next_has_at_most_one_more_digit(hidden - 1)
+    proof if hidden >= 2 { label.next_has_at_most_one_more_digit(hidden - 2) }
+    saved = room_for_count(mark, hidden, gap) - room_for_count(mark, hidden - 1, gap)
     needed = entries[at].short.columns + gap - saved
     if needed <= spare {
       slots[at].form = :short
@@ -130,12 +157,16 @@ fn choose_forms(entries: [Entry], mark: Label?, width: Size, gap: Size) -> List<
     }
   }
 
+  prove if hidden == 0 { least_cost(entries, gap) <= width + gap } by {
+    nothing_hidden_costs_nothing(slots, gap)
+  }
+
   for done, at in order {
     invariant hidden == hidden_count(slots)
     invariant spare >= 0
       and spare + total_cost(slots, gap) + count_cost(mark, hidden, gap) == width + gap
     invariant every i in 0..slots.size {
-      if slots[i].form is :hidden { is_crowded_out(entries[i], slots, spare, gap) }
+      if slots[i].form is :hidden { is_crowded_out(entries[i], slots, mark, spare, gap) }
     }
 
     invariant every i in order[..done] {
@@ -203,10 +234,20 @@ spec fn spells_out_with_count(line: Label, slots: [Slot], separator: Label, mark
       + label.digits_of(hidden_count(slots))
 }
 
+spec fn ends_with_count(line: Label, mark: Label, hidden: Int) -> Bool {
+  count = mark.chars + label.digits_of(hidden)
+  start = line.chars.size - count.size
+  start >= 0 and line.chars[start..] == count
+}
+
 fn join_with_count(slots: [Slot], separator: Label, mark: Label) -> Label {
   claim spells_out_with_count(result, slots, separator, mark)
+  claim ends_with_count(result, mark, hidden_count(slots))
+  claim separator.columns + result.columns
+    == total_cost(slots, separator.columns)
+      + count_cost(mark, hidden_count(slots), separator.columns)
 
-  hidden = hidden_count(slots)
+  hidden = slots.count(slot => slot.form is :hidden)
   var line = join(slots, separator)
   if hidden < slots.size { line.add(separator) }
   line.add(mark)
@@ -214,23 +255,34 @@ fn join_with_count(slots: [Slot], separator: Label, mark: Label) -> Label {
   line
 }
 
-// All that's promised of a line: it fits, and it spells out a fair choice of these entries' forms.
-// If it hides any and there's a mark, it counts them, unless the count alone would be too wide.
-pub spec fn is_fair_line(line: Label, entries: [Entry], style: Style, width: Int) -> Bool {
+// If the slots hide anything and there's a mark, the line counts them, unless the count alone would
+// be too wide. It has no count if every short form would fit without one.
+spec fn is_full_line(
+  line: Label,
+  slots: [Slot],
+  entries: [Entry],
+  style: Style,
+  width: Int,
+) -> Bool {
   gap = style.separator.columns
+  if style.more_mark is some(mark)
+      and hidden_count(slots) > 0
+      and mark.columns + decimal(entries.size).size <= width {
+    least_cost(entries, gap) > width + gap
+      and wastes_no_room(slots, mark, width, gap)
+      and spells_out_with_count(line, slots, style.separator, mark)
+  } else {
+    wastes_no_room(slots, none, width, gap) and spells_out(line, slots, style.separator)
+  }
+}
+
+// All that's promised of a line: it fits, and it spells out a fair choice of these entries' forms.
+pub spec fn is_fair_line(line: Label, entries: [Entry], style: Style, width: Int) -> Bool {
   line.columns <= width and any slots: List<Slot> {
     slots.size == entries.size
       and every at in 0..entries.size { slots[at].entry == entries[at] }
       and respects_importance(slots)
-      and if style.more_mark is some(mark)
-          and hidden_count(slots) > 0
-          and mark.columns + decimal(entries.size).size <= width {
-            entries.sum(entry => entry.short.columns + gap) > width + gap
-              and wastes_no_room(slots, mark, width, gap)
-              and spells_out_with_count(line, slots, style.separator, mark)
-          } else {
-            wastes_no_room(slots, none, width, gap) and spells_out(line, slots, style.separator)
-          }
+      and is_full_line(line, slots, entries, style, width)
   }
 }
 
@@ -238,11 +290,25 @@ pub fn compose(entries: [Entry], style: Style, width: Size) -> Label {
   claim result.columns <= width
   claim is_fair_line(result, entries, style, width)
 
+  // The mark changes only a line that would hide something without it.
+  claim if choose_forms(entries, none, width, style.separator.columns) returns unmarked {
+    if style.more_mark is none or hidden_count(unmarked) == 0 {
+      result == join(unmarked, style.separator)
+    }
+  }
+
+  // Wherever there's room to say so, a line that can't hold everything never looks complete.
+  claim if style.more_mark is some(mark)
+      and least_cost(entries, style.separator.columns) > width + style.separator.columns
+      and mark.columns + decimal(entries.size).size <= width {
+    any hidden in 1..=entries.size { ends_with_count(result, mark, hidden) }
+  }
+
   // No line with a count is narrower than the one that hides everything.
   gap = style.separator.columns
   if style.more_mark is some(mark)
-      and not all_fit(entries, width, gap)
-      and count_cost(mark, entries.size, gap) <= width + gap {
+      and entries.sum(entry => entry.short.columns + gap) > width + gap
+      and room_for_count(mark, entries.size, gap) <= width + gap {
     return join_with_count(choose_forms(entries, mark, width, gap), style.separator, mark)
   }
 
