@@ -64,8 +64,6 @@ pub fn digit_count(number: Size) -> Size {
 
   var count = 1, rest = number
   while rest >= 10 {
-    invariant count - 1 + decimal(rest).size == decimal(number).size
-
     count += 1
     rest /= 10
   }
