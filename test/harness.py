@@ -25,9 +25,10 @@ def make_directory(name, branch):
     return os.path.abspath(name)
 
 
-def serve_command(items):
+def serve_command(items, settings=None):
+    named = [{"name": f"i{n}", **item} for n, item in enumerate(items)]
     with open("config.json", "w") as file:
-        json.dump({"items": [{"name": f"i{n}", **item} for n, item in enumerate(items)]}, file)
+        json.dump({"items": named, **(settings or {})}, file)
     return [os.environ["PROGRAM"], "--folder", "run", "serve", "--config", "config.json"]
 
 
@@ -55,8 +56,8 @@ def wait_for(condition, every=0.05):
 
 
 @contextlib.contextmanager
-def daemon(items, **options):
-    process = subprocess.Popen(serve_command(items), **options)
+def daemon(items, settings=None, **options):
+    process = subprocess.Popen(serve_command(items, settings), **options)
     try:
         wait_for(lambda: ask("status"))
         yield process

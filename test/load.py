@@ -40,6 +40,20 @@ def the_largest_answers_and_request_are_served():
         assert ask(request) == "ok " + "x" * 65536 + "\n"
 
 
+def the_largest_answers_and_request_are_counted():
+    answer = "x" * 65536
+    with daemon([{"command": "head -c 65536 /dev/zero | tr '\\0' x"}] * 50, {"more_mark": "+"}):
+        whole = " | ".join([answer] * 50)
+        wait_for(lambda: ask(f"line {1 << 56}") == f"ok {whole}\n")
+        assert ask(f"line {len(whole)}") == f"ok {whole}\n"
+        for hidden in (1, 9, 10, 49, 50):
+            counted = " | ".join([answer] * (50 - hidden) + [f"+{hidden}"])
+            assert ask(f"line {len(counted)}") == f"ok {counted}\n"
+        assert ask("line 2") == "ok \n"
+        request = ("line 65536" + " i0 i1" * 174_000).ljust((1 << 20) - 1)
+        assert ask(request) == "ok +2\n"
+
+
 def the_largest_requests_for_the_longest_directories_are_served():
     paths = ["/" + "%FF" * 4092 + f"{number:02}" for number in range(32)]
     with daemon([{"command": "echo x", "per_directory": True}]):
@@ -98,6 +112,7 @@ def runs_that_hang_in_every_directory_fit_the_limit_on_descriptors():
 busy_commands_dont_block_each_other()
 hung_commands_and_silent_clients_delay_nobody()
 the_largest_answers_and_request_are_served()
+the_largest_answers_and_request_are_counted()
 the_largest_requests_for_the_longest_directories_are_served()
 oversized_and_trickled_requests_are_dropped()
 more_commands_than_descriptors_are_refused()
