@@ -1,11 +1,7 @@
 # Notes
 
 ## Open questions about the spec
-- What should a line be if it's too narrow even for the count alone, as `line 1` is for `+2`? Rule 1
-  comes first, and part of a number would be a wrong one. For now it's the line that I'd get without
-  `more_mark`, which may be empty, and doesn't say that there's more.
-- Should the count ever give way to an item? The ticket makes no exception, so for now it doesn't.
-  Where only `14:05` fits, and one other item is hidden, the line is `+2`.
+None.
 
 ## Rules that must always hold
 1. My line is never wider than I asked for.
@@ -28,13 +24,15 @@
 16. The count at the end of my line is exactly how many of the items that I asked for are hidden for
     lack of room, and is never 0.
 17. Without `more_mark`, or when every short form fits, my line has no count and gives up no room for one.
+18. The daemon never deletes or changes a file that it didn't make, apart from the names that README.md
+    lists as its own.
 
 ## Other rules
 - A form is shown whole or not at all, and is never cut to fit. The old mark counts toward its room.
 - Items appear in the config's order, or once each in the order that the client names them. Between
   items of equal importance, the one on the left gets the room.
 - With `more_mark`, a line that hides items ends with their count, unless that alone is too wide. The
-  count gets its room before any item, and takes only as much as its digits need.
+  count gets its room before any item, never gives way to one, and takes only what its digits need.
 - An item that has nothing to show isn't counted. One that's old, or would appear by its name, is.
   The count never carries the old mark.
 - Colors and other escape sequences are dropped from every line, as are control characters. A
@@ -74,6 +72,8 @@
   begin with `-`.
 - The daemon won't start if another uses its folder, or if the hard limit on open files is below 100
   plus 10 for each ordinary item and 320 for each per-directory one.
+- An item isn't run while its name in `runs` is an empty file that someone has locked, since that's
+  what an earlier version's run looks like.
 - Once it has been told to stop, the daemon refuses clients while it ends its commands.
 - The daemon hangs up on a client that takes over 5 s, or sends a request of over 1 MiB.
 - A client exits with 1 if the daemon hasn't answered in 2 s, and with 2 if its request is refused.

@@ -1,6 +1,5 @@
 // The daemon: a task for each run that may be under way at once, and a task for each client.
 import error
-import io
 import net
 import streams
 import tasks
@@ -11,6 +10,7 @@ import ./directory { BadDirectory }
 import ./label { Label }
 import ./layout { Entry, Style }
 import ./lock_files
+import ./own_folder
 import ./places
 import ./protocol { BadRequest, Reply, Request }
 import ./runner { uptime }
@@ -34,13 +34,7 @@ pub fn serve(setup: Config, folder: Path) {
   }
 
   check_file_limit(setup.items.sum(source => places.slot_count(source.per_directory)))
-  io.make_private_folders(folder, durable: false)
-  _lock = io.lock("{folder}/lock", 0s) catch io.Error { reason: :busy, .. } {
-    fail error.other("the daemon is already running")
-  }
-
-  locks: Path = "{folder}/runs"
-  io.make_private_folders(locks, durable: false)
+  _lock = own_folder.take_over(folder)
   listener = net.listen_at("{folder}/socket")
   style = Style {
     separator: Label(setup.separator),
@@ -53,16 +47,16 @@ pub fn serve(setup: Config, folder: Path) {
         tasks.workers(() => listener.next_client(), client => serve_client(client, style))
         Net.close(listener)  // Or new clients would wait until the last hung command is killed.
       },
-      () => tasks.each_index(setup.items.size, at => run_slots(setup.items[at], locks)),
-      () => lock_files.keep_tidy(locks),
+      () => tasks.each_index(setup.items.size, at => run_slots(setup.items[at], folder)),
+      () => lock_files.keep_tidy(own_folder.runs(folder)),
     )
   }
 }
 
-fn run_slots(source: Source, locks: Path) {
+fn run_slots(source: Source, folder: Path) {
   tasks.each_index(
     places.slot_count(source.per_directory),
-    slot => runner.keep_running(source, slot, locks),
+    slot => runner.keep_running(source, slot, folder),
   )
 }
 

@@ -701,7 +701,8 @@ test "a new directory is marked at once, and isn't run, while 32 others hang" {
 }
 
 fn lock_count() -> Int {
-  main_host().run_function(() => io.list_names("/run/me/statusline/runs").size catch _ { -1 })
+  main_host()
+    .run_function(() => io.list_names("/run/me/statusline/.statusline-runs").size catch _ { -1 })
 }
 
 fn visit(number: Int) {

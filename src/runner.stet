@@ -10,6 +10,7 @@ import ./config { Source }
 import ./directory { Directory }
 import ./item { Outcome, Uptime }
 import ./lock_files
+import ./own_folder
 import ./survivors
 
 const max_output_bytes = 64 << 10
@@ -41,15 +42,15 @@ pub fn uptime() -> Uptime {
 }
 
 // Runs the command for whichever directory has this slot. Returns when the task is canceled.
-pub fn keep_running(source: Source, slot: Size, locks: Path) {
+pub fn keep_running(source: Source, slot: Size, folder: Path) {
   claim before exec.start(_, _) { last Board.start(name: source.name) returned true }
 
-  // Each clearance is for one run, in the directory that was cleared and under its own lock, and
-  // the board hears how it ended there.
-  claim before run_once(given, directory, path) {
+  // Each clearance is for one run, in the directory that was cleared, and the board hears how it
+  // ended there.
+  claim before run_once(given, directory, given_folder) {
     given == source
       and last Board.start(source.name, directory, _) returned true
-      and path == lock_of(source, directory, locks)
+      and given_folder == folder
       and Board.start.calls.count(call => call.result == true) == run_once.calls.size + 1
   }
 
@@ -71,14 +72,14 @@ pub fn keep_running(source: Source, slot: Size, locks: Path) {
     is_ready = board.changed.wait_until(timeout, () => Board.is_ready(name, slot, uptime()))
     directory = Board.directory_in(name, slot)
     if is_ready and Board.start(name, directory, uptime()) {
-      outcome = run_once(source, directory, lock_of(source, directory, locks))
+      outcome = run_once(source, directory, folder)
       Board.finish(name, directory, outcome, uptime())
     }
   }
 }
 
-fn lock_of(source: Source, directory: Directory?, locks: Path) -> Path {
-  "{locks}/{lock_files.name_of(source.name, directory)}"
+fn lock_of(source: Source, directory: Directory?, folder: Path) -> Path {
+  "{own_folder.runs(folder)}/{lock_files.name_of(source.name, directory)}"
 }
 
 // The directory is an argument of its own, so no part of its name is read as code.
@@ -95,7 +96,7 @@ fn shell_arguments(source: Source, directory: Directory?) -> List<Text> {
 // A run can outlive our attempt to kill it, as on a dead network disk, and can outlive the daemon
 // too. So each run inherits a lock on its item's file, which the system releases only when the last
 // process that has it open is gone. The others are found by their process group.
-fn run_once(source: Source, directory: Directory?, lock_path: Path) -> Outcome {
+fn run_once(source: Source, directory: Directory?, folder: Path) -> Outcome {
   claim before exec.start(_, _) { io.File.lock returned _ }
   claim before exec.start(_, _) {
     any lock_files.acquire(_, _) returned file { last survivors.remain(file) returned false }
@@ -108,12 +109,12 @@ fn run_once(source: Source, directory: Directory?, lock_path: Path) -> Outcome {
     command == exec.any_program("/bin/sh", shell_arguments(source, directory))
   }
 
-  // The run inherits the file that was locked, and has the config's time limit.
+  // The run inherits its own file, which was locked, and has the config's time limit.
   claim before exec.run(_, options, timeout, _, _, _) {
     timeout == source.timeout.length
       and options.group is :tree(_)
       and any lock_files.acquire(path, _) returned file {
-        path == lock_path
+        path == lock_of(source, directory, folder)
           and any Exec.from_file(handle, _) returned :ok(lock) {
             handle == file.handle and options.extra_fds == [lock.id()]
           }
@@ -126,11 +127,17 @@ fn run_once(source: Source, directory: Directory?, lock_path: Path) -> Outcome {
       or any exec.run failed e { e.result.status is :exited(0) }
   }
 
-  file = lock_files.acquire(lock_path, lock_wait) catch e {
+  file = lock_files.acquire(lock_of(source, directory, folder), lock_wait) catch e {
     return :not_started(if e.reason is :busy { still_alive } else { "{e}" })
   }
 
-  has_survivors = survivors.remain(file) catch e { return :not_started("{e}") }
+  name = lock_files.name_of(source.name, directory)
+  has_survivors = {
+    own_folder.has_earlier_versions_run(folder, name) or survivors.remain(file)
+  } catch e {
+    return :not_started("{e}")
+  }
+
   if has_survivors { return :not_started(still_alive) }
 
   lock = match Exec.from_file(file.handle, 0) {

@@ -15,9 +15,12 @@ with Fs, Disk, Disks, FileInfo, FileControl = FakeDisk.new(),
   Random = FakeRandom.new(),
   Board = Items(Config { items: [clock_source] })
 
-fn outcome_with(script: Script) -> Outcome {
+fn make_runs_folder() { io.make_folders(own_folder.runs("w")) }
+
+fn outcome_with(script: Script, directory: Directory? = none) -> Outcome {
+  make_runs_folder()
   Exec.register("/bin/sh", script)
-  run_once(clock_source, none, "lock")
+  run_once(clock_source, directory, "w")
 }
 
 test "a command's answer is read if it succeeds" {
@@ -44,22 +47,34 @@ test "a complaint is reported even if its color is reset on the next line" {
 }
 
 test "a command doesn't start while an earlier run holds its lock" {
-  _lock = io.lock("lock")
+  make_runs_folder()
+  _lock = io.lock(lock_of(clock_source, none, "w"))
   expect outcome_with(Script {}) == :not_started("an earlier run is still alive")
   expect Exec.calls.is_empty()
 }
 
+test "nor while an earlier version's run holds its lock, though another file in runs/ doesn't count" {
+  (contents, may_run) = each(("", false), ("data\n", true), ("1 ".repeat(5000), true))
+  io.make_folders("w/runs")
+  io.save("w/runs/clock", contents)
+  lock = io.lock("w/runs/clock")
+  expect outcome_with(Script {})
+    == if may_run { :answered(:blank(0)) } else { :not_started(still_alive) }
+
+  _ = take lock
+  expect outcome_with(Script {}) is :answered(_)
+}
+
 test "a directory is passed to the shell as an argument of its own" {
-  Exec.register("/bin/sh", Script {})
-  expect run_once(clock_source, Directory("/w/$(touch x)'"), "lock") is :answered(_)
+  expect outcome_with(Script {}, Directory("/w/$(touch x)'")) is :answered(_)
   expect Exec.calls == [["/bin/sh", "-c", launcher, "sh", "date", "/w/$(touch x)'"]]
   expect Exec.start_settings[0].folder is none  // Or the daemon would wait for a dead disk.
 }
 
 test "a run that's alive in one directory holds back only that item, in that directory" {
   Exec.register("/bin/sh", Script {})
-  io.make_folders("locks")
-  _lock = io.lock(lock_of(clock_source, Directory("/w/a"), "locks"))
+  make_runs_folder()
+  _lock = io.lock(lock_of(clock_source, Directory("/w/a"), "w"))
   other_source = Source { name: "other", command: "date" }
   for (source, directory, may_run) in [
     (clock_source, some(Directory("/w//a/")), false),
@@ -67,14 +82,14 @@ test "a run that's alive in one directory holds back only that item, in that dir
     (clock_source, some(Directory("/" + "a".repeat(4094))), true),
     (other_source, some(Directory("/w/a")), true),
   ] {
-    outcome = run_once(source, directory, lock_of(source, directory, "locks"))
+    outcome = run_once(source, directory, "w")
     expect outcome == if may_run { :answered(:blank(0)) } else { :not_started(still_alive) }
   }
 }
 
 test "a command runs at its interval from a view until the view lapses" {
   sim.set_max_delay(0ms)
-  io.make_folders("locks")
+  make_runs_folder()
   Exec.register("/bin/sh", Script { steps: [:sleep(1s)] })
   tasks.cancel_when(
     () => {
@@ -86,16 +101,16 @@ test "a command runs at its interval from a view until the view lapses" {
       _ = tasks.sleep(1h)
       expect Exec.calls.size == 13
     },
-    () => keep_running(clock_source, 0, "locks"),
+    () => keep_running(clock_source, 0, "w"),
   )
 }
 
 // Keeps the clock's command running while `scene` plays. Each run takes a second.
 fn while_running(scene: concurrent fn()) {
   sim.set_max_delay(0ms)
-  io.make_folders("locks")
+  make_runs_folder()
   Exec.register("/bin/sh", Script { steps: [:sleep(1s), :stdout("14:05\n")] })
-  tasks.cancel_when(scene, () => keep_running(clock_source, 0, "locks"))
+  tasks.cancel_when(scene, () => keep_running(clock_source, 0, "w"))
 }
 
 fn shown() -> Text {
@@ -136,12 +151,12 @@ test "a run that's killed, or floods its error stream, gives no answer" {
 
 test "a command doesn't run without a lock, and is tried again a second later" {
   while_running(() => {
-    io.remove("locks")
+    io.remove(own_folder.runs("w"))
     expect shown() == ""
     _ = tasks.sleep(500ms)
     expect Exec.calls.is_empty() and Board.status(uptime()).contains("failed")
 
-    io.make_folders("locks")
+    make_runs_folder()
     _ = tasks.sleep(600ms)
     expect Exec.calls.size == 1
   })

@@ -20,6 +20,9 @@ pub const leave_note = """
 // A read that stalls is given up on, so that the item is soon tried again.
 const search_time = 5s
 
+// A note has 52 numbers and a short name.
+const max_note_bytes = 2048
+
 // A note can outlast its group, as after a power cut. The session tells that group from a later one
 // that has the same ID.
 data Group { id: GroupId, session: Int }
@@ -35,6 +38,20 @@ pub fn remain(lock: io.File) -> Bool {
     if parse_stat(note) is some(shell) and has_live_process(shell.group) { return true }
     if not note.is_empty() { lock.resize(0) }
     false
+  })
+}
+
+// Whether this is a run's file, and a process of that run holds its lock or is in its group. It
+// changes nothing, so it may be given any file.
+pub fn are_shown_by(file: io.File) -> Bool {
+  tasks.limit_waits(search_time, () => {
+    if file.size() > max_note_bytes { return false }
+    note = file.read_all()
+    shell = parse_stat(note)
+    if shell is none and not note.is_empty() { return false }
+
+    file.lock(0s, shared: true) catch io.Error { reason: :busy, .. } { return true }
+    shell is some(noted) and has_live_process(noted.group)
   })
 }
 

@@ -93,13 +93,13 @@ def the_folder_doesnt_grow():
             request = f"line 80 {quote(make_directory(str(number), str(number)))}"
             assert ask(request) == "ok \n"
             wait_for(lambda: ask(request) == f"ok {number}\n", every=0.002)
-        wait_for(lambda: len(os.listdir("run/runs")) == 32)
+        wait_for(lambda: len(os.listdir("run/.statusline-runs")) == 32)
 
     with daemon([git]):
         visit(range(100))
         visit(range(100, 1100))
     with daemon([git]):
-        wait_for(lambda: not os.listdir("run/runs"))
+        wait_for(lambda: not os.listdir("run/.statusline-runs"))
 
 
 a_line_is_for_the_clients_directory_but_a_poke_is_for_all()

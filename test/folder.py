@@ -1,5 +1,6 @@
 #!/usr/bin/env python3
 """Gives $PROGRAM folders that already have files in them. It runs in an empty folder."""
+import contextlib
 import hashlib
 import os
 import socket
@@ -9,6 +10,7 @@ import tempfile
 from pathlib import Path
 from urllib.parse import quote
 
+from hangs import COMMAND, HANGS, started, unkillable
 from harness import ask, daemon, make_directory, serve_command, wait_for
 
 ITEMS = [
@@ -78,7 +80,34 @@ def a_folder_that_an_earlier_version_has_used_works():
         wait_for(lambda: ask(f"line 80 {quote(directory)}") == "ok 14:05 | 0.52 | main\n")
 
 
+def an_earlier_versions_run_isnt_started_twice(survivor):
+    enter_new_folder()
+    os.rename("run", "real")
+    os.symlink("real", "run")  # The folder may be a link.
+    Path("hang.py").write_text(HANGS[survivor])
+    items = [{"command": COMMAND, "timeout": "1m"}]
+    with contextlib.ExitStack() as daemons:
+        first = daemons.enter_context(daemon(items))
+        ask("line 80")
+        wait_for(started)
+        with unkillable(started()[0]):
+            first.terminate()
+            first.wait()
+            os.rename("run/.statusline-runs", "run/runs")  # That's where it kept the same files.
+            before = state("run/runs/i0")
+
+            daemons.enter_context(daemon(items))
+            ask("line 80")
+            wait_for(lambda: len(started()) > 1 or "an earlier run is still alive" in ask("status"))
+            assert len(started()) == 1, "the command is running twice"
+
+        wait_for(lambda: len(started()) == 2)
+    assert state("run/runs/i0") == before
+
+
 a_folder_that_an_earlier_version_has_used_works()
 my_files_stay_as_they_are(ITEMS)
 my_files_stay_as_they_are([])
 a_socket_that_another_program_left_stays()
+an_earlier_versions_run_isnt_started_twice("a child with the run's descriptors")
+an_earlier_versions_run_isnt_started_twice("a child without them")
