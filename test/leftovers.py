@@ -1,5 +1,8 @@
 #!/usr/bin/env python3
 """Runs commands in $PROGRAM that leave processes behind. It runs in an empty folder."""
+import itertools
+import os
+import subprocess
 import time
 from pathlib import Path
 
@@ -9,6 +12,17 @@ RAID = """exec > >(tee -a raid.log)
 read -r state < raid.state
 [[ $state == ok ]] || echo "RAID $state"
 """
+
+# Ways for a command to exit while another process has yet to run PRINT for it.
+WAYS = [
+    "(PRINT) &",
+    "( (PRINT) & )",
+    "(PRINT) | cat | cat &",
+    "setsid sh -c 'PRINT' &",
+    "sleep 60 & (PRINT) &",
+    "exec 3>&1 > /dev/null 2>&1; (PRINT) >&3 &",
+    "bash -c 'exec > >(cat; PRINT)'",
+]
 
 
 def run_all():
@@ -46,6 +60,39 @@ def a_late_word_counts_unless_the_command_failed():
         assert "i1: waiting, failed: it exited with 1\n" in ask("status")
 
 
+def whatever_finishes_in_time_is_in_the_answer():
+    # The half second counts from the command's exit, and not from its start.
+    for before, delay in itertools.product([0, 0.6], [0, 0.1, 0.3]):
+        late = f"sleep {delay}; echo late"
+        start = f"printf 'early '; sleep {before}; "
+        with daemon([{"command": start + way.replace("PRINT", late)} for way in WAYS]):
+            answers = run_all().split(" | ")
+        assert answers == ["early late"] * len(WAYS), (before, delay, answers)
+
+
+def so_is_a_process_that_the_command_didnt_start():
+    # It's handed the command's output, as the master of a shared ssh connection is.
+    os.mkfifo("asked")
+    os.mkfifo("taken")
+    helper = "read pid < asked; exec > /proc/$pid/fd/1; echo > taken; sleep 0.3; echo late"
+    with daemon([{"command": "(echo $$ > asked); read _ < taken"}]):
+        with subprocess.Popen(["timeout", "30", "sh", "-c", helper]):
+            assert (line := run_all()) == "late", line
+
+
+def nothing_else_is_waited_for():
+    with daemon([{"command": "(sleep 1.5; echo late) & printf early"}]):
+        assert run_all() == "early"
+
+    def time_taken():
+        start = time.monotonic()
+        assert run_all() == "up"
+        return time.monotonic() - start
+
+    with daemon([{"command": "echo up"}]):
+        assert min(time_taken() for _ in range(20)) < 0.1
+
+
 def what_doesnt_finish_is_killed():
     with daemon([{"command": "sleep 60 & echo $! > pid; echo up"}]):
         start = time.monotonic()
@@ -56,4 +103,7 @@ def what_doesnt_finish_is_killed():
 
 a_script_that_keeps_a_log_gives_its_warning()
 a_late_word_counts_unless_the_command_failed()
+whatever_finishes_in_time_is_in_the_answer()
+so_is_a_process_that_the_command_didnt_start()
+nothing_else_is_waited_for()
 what_doesnt_finish_is_killed()
