@@ -26,6 +26,8 @@ None.
 17. Without `more_mark`, or when every short form fits, my line has no count and gives up no room for one.
 18. The daemon never deletes or changes a file that it didn't make, apart from the names that README.md
     lists as its own.
+19. What my command prints through another process is in its answer, if that process finishes within
+    half a second of the command.
 
 ## Other rules
 - A form is shown whole or not at all, and is never cut to fit. The old mark counts toward its room.
@@ -50,9 +52,10 @@ None.
   after a restart that changes its name or its `per_directory`.
 - Any number of pokes during a run cause one more run. A poke of an item that nobody is viewing
   takes effect when someone does.
-- A run is stopped by SIGTERM, and by SIGKILL a second later. Whatever a command leaves in the
-  background is killed when it exits. If a process can't be killed, its item isn't run until it has
-  ended, and its group gets a SIGURG each time that's checked.
+- A run is stopped by SIGTERM, and by SIGKILL a second later. If a process can't be killed, its item
+  isn't run until it has ended, and its group gets a SIGURG each time that's checked.
+- Only the command's own exit code counts, and not that of a process that it leaves behind. If that
+  process has to be killed, the answer is what was printed until then, with no mark.
 - Commands get the daemon's environment, apart from variables that begin with `STET_`, and no input.
   An ordinary one gets the daemon's working folder too.
 - A directory is entered as the system resolves it, so `..` after a link leads to the parent of the

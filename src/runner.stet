@@ -18,6 +18,9 @@ const max_output_bytes = 64 << 10
 // How long a command has to clean up, between SIGTERM and SIGKILL.
 const stop_grace = 1s
 
+// How long the processes that a command leaves behind have to finish, once it has exited.
+const leftover_time = 500ms
+
 // A process that's being started for another item has a copy of our descriptors for a moment, so a
 // lock can briefly outlast its run.
 const lock_wait = 500ms
@@ -145,9 +148,10 @@ fn run_once(source: Source, directory: Directory?, folder: Path) -> Outcome {
     :failed(cause) => return :not_started("its lock can't be passed on: {cause}")
   }
 
-  // In a tree, whatever the command starts is killed with it, even in a session of its own.
+  // In a tree, whatever the command starts is waited for and then killed, even in a session of its
+  // own. `read_after` is for a process outside the tree, to which it has handed its output.
   options = exec.Start {
-    group: :tree(0s),
+    group: :tree(leftover_time),
     extra_fds: [lock.id()],
     first_extra_fd: survivors.lock_fd,
   }
@@ -157,7 +161,7 @@ fn run_once(source: Source, directory: Directory?, folder: Path) -> Outcome {
     options,
     timeout: source.timeout.length,
     max_output_bytes: max_output_bytes,
-    stop: exec.StopOptions { grace: stop_grace },
+    stop: exec.StopOptions { grace: stop_grace, read_after: leftover_time },
   ) catch e {
     e.result
   }
