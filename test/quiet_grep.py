@@ -10,10 +10,10 @@ from harness import ask, daemon, wait_for
 readme = (Path(__file__).parent.parent / "README.md").read_text(encoding="utf-8")
 [config] = [block for block in re.findall("```json(.*?)```", readme, re.S) if "raid" in block]
 backup, raid = Path("backup.state"), Path("raid.state")
-os.environ["HOME"] = os.getcwd()
+os.environ.update(HOME=os.getcwd(), LC_ALL="C.UTF-8")
 
 
-def run_both(status):
+def run_both(status=""):
     ask("poke backup raid")
     ask("line 80")
     wait_for(lambda: ask("status").count(f"waiting, {status}") == 2)
@@ -28,6 +28,16 @@ with daemon(json.loads(config)["items"]):
 
     backup.write_text("done\n")
     raid.write_text("md0 clean\n")
+    run_both("nothing to show")
+    assert ask("line 80") == "ok \n"
+
+    backup.write_bytes(b"backup failed: caf\xe9.txt\n")
+    raid.write_bytes(b"\0\nmd0 degraded\n")
+    run_both()
+    assert (line := ask("line 80")) == "ok backup failed: caf\ufffd.txt | md0 degraded\n", line
+
+    backup.write_bytes(b"ok \xe9\n")
+    raid.write_bytes(b"\0\nok\n")
     run_both("nothing to show")
     assert ask("line 80") == "ok \n"
 
