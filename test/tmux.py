@@ -20,14 +20,18 @@ def tmux(server, *arguments):
     return subprocess.run(["tmux", "-S", server, *arguments], capture_output=True, text=True).stdout
 
 
+def screen():
+    return tmux("outer", "capture-pane", "-p").rstrip()
+
+
 @contextlib.contextmanager
-def session(items):
-    with daemon(items):
+def session(items, settings=None, columns=400, ready="<"):
+    with daemon(items, settings):
         try:
             # One tmux runs in another's pane, where its status line can be read.
             inner = "TMUX= tmux -S inner -f tmux.conf new 'sleep 60'"
-            tmux("outer", "-f", "/dev/null", "new", "-d", "-x", "400", inner)
-            wait_for(lambda: "<" in tmux("outer", "capture-pane", "-p"))
+            tmux("outer", "-f", "/dev/null", "new", "-d", "-x", str(columns), inner)
+            wait_for(lambda: ready in screen())
             yield
         finally:
             tmux("inner", "kill-server")
@@ -35,7 +39,7 @@ def session(items):
 
 
 def on_screen():
-    return tmux("outer", "capture-pane", "-p").partition("<")[2].rpartition(">")[0]
+    return screen().partition("<")[2].rpartition(">")[0]
 
 
 def shown(text):
@@ -59,6 +63,12 @@ for text in [
     " ".join("#" * n + rest for n in (1, 2, 3) for rest in ("", "S", "{pid}", "[bold]", "(id)", "東")),
 ]:
     assert (seen := shown(text)) == text, seen
+
+song = "Bohemian Rhapsody - Queen"
+songs = [{"command": f"echo {song}"}] * 9 + [{"command": "printf 'RAID degraded\\n\\n10'"}]
+for columns, count, end in [(480, 7, "RAID degraded | +2"), (2000, 9, "RAID degraded")]:
+    with session(songs, {"more_mark": "+"}, columns, ready=song):
+        wait_for(lambda: screen().endswith("  " + f"{song} | " * count + end))
 
 # The line follows the active pane, whatever its directory is called.
 Path("branch").write_text("<top>")
