@@ -64,6 +64,15 @@ for text in [
 ]:
     assert (seen := shown(text)) == text, seen
 
+# A line that fills its half is shown whole, up to the widest terminal that tmux allows.
+for columns in (20, 81, 402, 2000, 10000):
+    print(f"{columns} columns", flush=True)
+    room = columns // 2 - len("()")
+    for text in ("x" * room, "#" * room, "東" * (room // 2) + "x" * (room % 2)):
+        Path("output").write_text(f"({text})", encoding="utf-8")
+        with session([{"command": "cat output"}], columns=columns, ready=f"({text[0]}"):
+            wait_for(lambda: screen().endswith(f"({text})"))
+
 song = "Bohemian Rhapsody - Queen"
 songs = [{"command": f"echo {song}"}] * 9 + [{"command": "printf 'RAID degraded\\n\\n10'"}]
 for columns, count, end in [(480, 7, "RAID degraded | +2"), (2000, 9, "RAID degraded")]:
