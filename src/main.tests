@@ -966,3 +966,44 @@ test "my files stay as they are, whether I made them before the daemon started o
     expect states_of(mine) == before
   })
 }
+
+// Each run takes this long, and then prints its number. The first has just started.
+fn with_slow_item(run_time: Duration, scene: fn()) {
+  setup = `{"items": [{"name": "t", "command": "slow", "interval": "3s", "timeout": "1m"}]}`
+  with_config(setup, _ => {
+    sim.set_max_delay(0ms)
+    for number in 1..=3 {
+      Exec.register_once("/bin/sh", Script { steps: [:sleep(run_time), :stdout("{number}\n")] })
+    }
+
+    expect send("line 80\n") == "ok \n"
+    scene()
+  })
+}
+
+test "an answer that came during a pause is old once its run ended long ago" {
+  (pause, expected, state) = each((10s, "1?", "old"), (2s, "1", "fresh"))
+  with_slow_item(2s, () => {
+    wait(1s)
+    main_host().pause(pause)
+    wait(pause + 1s)
+    expect line("80") == expected and status() == "t: running, {state}\n"
+    wait(1500ms)
+    expect line("80") == "2"
+  })
+}
+
+test "without a pause, a slow command's answer is fresh from the end of its run" {
+  with_slow_item(6s, () => {
+    for (delay, expected) in [
+      (7s, "1"),
+      (2500ms, "1"),
+      (1490ms, "1"),
+      (20ms, "1?"),
+      (490ms, "1?"),
+    ] {
+      wait(delay)
+      expect send("line 80\n") == "ok {expected}\n"
+    }
+  })
+}
