@@ -1007,3 +1007,41 @@ test "without a pause, a slow command's answer is fresh from the end of its run"
     }
   })
 }
+
+// The daemon runs for a while, and then is paused. Either may be very short.
+type Millis = Int where 0 <= it <= 4000
+data Pause { after: Millis, length: Millis }
+type Pauses = List<Pause> where it.size <= 5
+
+test "an answer's age counts from the end of its run, however the daemon is paused" (
+  run_ms: Millis,
+  pauses: Pauses,
+) {
+  setup = `{"items": [{"name": "t", "command": "slow", "interval": "58s", "timeout": "1h"}]}`
+  with_config(setup, _ => {
+    sim.set_max_delay(0ms)
+    Exec.register("/bin/sh", Script { steps: [:sleep(24h)] })
+    Exec.register_once("/bin/sh", Script { steps: [:stdout("up\n"), :sleep(1ms * run_ms)] })
+    start = Clock.monotonic()
+    end = start + 1ms * run_ms
+    _ = send("line 80\n")
+
+    // A request takes a few simulated milliseconds, so the run is that much later than these times.
+    margin = 20ms
+    var is_end_known = true
+    for pause in pauses {
+      wait(1ms * pause.after)
+      from = Clock.monotonic()
+      main_host().pause(1ms * pause.length)
+      wait(1ms * pause.length)
+      if from <= end + margin and Clock.monotonic() > end - 1s { is_end_known = false }
+    }
+
+    // The mark is due a minute after the time that the age counts from.
+    (earliest, latest) = if is_end_known { (end, end) } else { (start, end + 1s) }
+    wait(earliest + 1m - margin - Clock.monotonic())
+    expect send("line 80\n") == "ok up\n"
+    wait(latest + 1m + margin - Clock.monotonic())
+    expect send("line 80\n") == "ok up?\n"
+  })
+}
