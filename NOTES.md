@@ -11,7 +11,7 @@ None.
    client without `--in` may wait, before it asks, if its own directory is on a dead disk.
 5. A command never runs twice at once in one directory, even if that directory was forgotten or the
    daemon restarted, apart from README.md's limits.
-6. An old answer never passes for a fresh one, even when that answer was blank.
+6. An old answer never passes for a fresh one, even if it was blank or the daemon was paused.
 7. A command that nobody is viewing isn't started. A view in one directory keeps no other running.
 8. Another user can't read my line, run my commands, or pose as my daemon.
 9. An item whose fresh answer is blank takes no room at all.
@@ -71,6 +71,8 @@ None.
   and while it's being killed.
 - An answer's age counts from the end of its run, and includes time that the machine spends
   suspended. If a suspension makes a run outlast its timeout, the age counts from that timeout.
+- A suspension, or any stall of the daemon for over half a second, counts as a pause.
+- A poke's `grace` counts from when the daemon reads it, which a pause may delay.
 - The config is read once, at the start. A name is 1 to 100 letters, digits, `_` or `-`, and doesn't
   begin with `-`.
 - The daemon won't start if another uses its folder, or if the hard limit on open files is below 100

@@ -194,8 +194,14 @@ fn Items.start(edit self, name: Str, directory: Directory?, now: Uptime) -> Bool
   @named(name).start(directory, now)
 }
 
-fn Items.finish(edit self, name: Str, directory: Directory?, take outcome: Outcome, now: Uptime) {
-  claim @by_name.get(name) is some(item) and item.has_finished(directory, old outcome, now)
+fn Items.finish(
+  edit self,
+  name: Str,
+  directory: Directory?,
+  take outcome: Outcome,
+  ended_at: Uptime,
+) {
+  claim @by_name.get(name) is some(item) and item.has_finished(directory, old outcome, ended_at)
 
   // No other directory, and no other item, hears of it.
   claim @by_name.get(name) is some(item)
@@ -205,7 +211,7 @@ fn Items.finish(edit self, name: Str, directory: Directory?, take outcome: Outco
     other == name or @by_name.get(other) == (old @by_name).get(other)
   }
 
-  @named(name).finish(directory, outcome, now)
+  @named(name).finish(directory, outcome, ended_at)
 }
 
 fn Items.check_known(self, names: [Name]) {

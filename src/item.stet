@@ -121,11 +121,11 @@ pub fn Item.start(edit self, now: Uptime) -> Bool {
   true
 }
 
-pub fn Item.finish(edit self, take outcome: Outcome, now: Uptime) {
+pub fn Item.finish(edit self, take outcome: Outcome, ended_at: Uptime) {
   claim not @is_running and @poked_at == old @poked_at
   claim if old outcome is :answered(answer) {
     @answer == answer
-      and @answered_at == min(now, old @started_at + @pace.timeout)
+      and @answered_at == min(ended_at, old @started_at + @pace.timeout)
       and @problem is none
   } else {
     @answer == old @answer and @answered_at == old @answered_at and @problem is not none
@@ -143,7 +143,7 @@ pub fn Item.finish(edit self, take outcome: Outcome, now: Uptime) {
     :answered(answer) => {
       // A run can only outlast its timeout if the machine was suspended, which that timer doesn't
       // count. What it says may be from before then.
-      answered_at = min(now, @started_at + @pace.timeout)
+      answered_at = min(ended_at, @started_at + @pace.timeout)
       @answer = answer
       @answered_at = answered_at
       @expires_at = no_later_than(answered_at + @pace.interval, @poked_at)
@@ -152,7 +152,7 @@ pub fn Item.finish(edit self, take outcome: Outcome, now: Uptime) {
     :failed(problem) => @problem = problem
     :not_started(problem) => {
       @problem = problem
-      @due_at = no_later_than(now + retry_delay, @poked_at)
+      @due_at = no_later_than(ended_at + retry_delay, @poked_at)
     }
   }
 }

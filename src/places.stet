@@ -151,12 +151,12 @@ pub fn Places.start(edit self, directory: Directory?, now: Uptime) -> Bool {
   @slots[at].item.start(now)
 }
 
-pub fn Places.finish(edit self, directory: Directory?, take outcome: Outcome, now: Uptime) {
-  claim @has_finished(directory, old outcome, now)
+pub fn Places.finish(edit self, directory: Directory?, take outcome: Outcome, ended_at: Uptime) {
+  claim @has_finished(directory, old outcome, ended_at)
   claim @changes_only(old self, directory)
 
   at = @slot_of(directory) else panic("a directory isn't forgotten while it has a run under way")
-  @slots[at].item.finish(outcome, now)
+  @slots[at].item.finish(outcome, ended_at)
 }
 
 // Has a line for each place.
@@ -278,13 +278,13 @@ pub spec fn Places.has_finished(
   self,
   directory: Directory?,
   outcome: Outcome,
-  now: Uptime,
+  ended_at: Uptime,
 ) -> Bool {
   any place in @slots {
     place.directory == directory and not place.item.is_running and match outcome {
       :answered(answer) =>
-        place.item.answer == answer and place.item.answered_at is some(time) and time <= now
-      else => place.item.is_old(now) and not place.item.is_left_out(now)
+        place.item.answer == answer and place.item.answered_at is some(time) and time <= ended_at
+      else => place.item.is_old(ended_at) and not place.item.is_left_out(ended_at)
     }
   }
 }

@@ -11,6 +11,7 @@ import ./directory { Directory }
 import ./item { Outcome, Uptime }
 import ./lock_files
 import ./own_folder
+import ./run_end { RunEnd }
 import ./survivors
 
 const max_output_bytes = 64 << 10
@@ -36,6 +37,8 @@ const launcher = """
   exec /bin/sh -c -- "$1"
   """
 
+data Run { outcome: Outcome, ended_at: Uptime }
+
 // Unlike the monotonic clock, this one runs while a laptop sleeps, so its answers are old when it
 // wakes. Unlike the wall clock, it can't be set back.
 pub fn uptime() -> Uptime {
@@ -48,8 +51,8 @@ pub fn uptime() -> Uptime {
 pub fn keep_running(source: Source, slot: Size, folder: Path) {
   claim before exec.start(_, _) { last Board.start(name: source.name) returned true }
 
-  // Each clearance is for one run, in the directory that was cleared, and the board hears how it
-  // ended there.
+  // Each clearance is for one run, in the directory that was cleared, and the board hears how and
+  // when it ended there.
   claim before run_once(given, directory, given_folder) {
     given == source
       and last Board.start(source.name, directory, _) returned true
@@ -57,15 +60,16 @@ pub fn keep_running(source: Source, slot: Size, folder: Path) {
       and Board.start.calls.count(call => call.result == true) == run_once.calls.size + 1
   }
 
-  claim before Board.finish(name, directory, outcome, _) {
-    name == source.name and last run_once(_, directory, _) returned outcome
+  claim before Board.finish(name, directory, outcome, ended_at) {
+    name == source.name
+      and last run_once(_, directory, _) returned run
+      and run == Run { outcome, ended_at }
   }
 
   claim if succeeds { Board.finish.calls.size == run_once.calls.size }
 
   // The board is told the time as it was last read.
   claim before Board.start(_, _, now) { last uptime returned now }
-  claim before Board.finish(_, _, _, now) { last uptime returned now }
 
   name = source.name
   while not tasks.is_canceled() {
@@ -75,8 +79,8 @@ pub fn keep_running(source: Source, slot: Size, folder: Path) {
     is_ready = board.changed.wait_until(timeout, () => Board.is_ready(name, slot, uptime()))
     directory = Board.directory_in(name, slot)
     if is_ready and Board.start(name, directory, uptime()) {
-      outcome = run_once(source, directory, folder)
-      Board.finish(name, directory, outcome, uptime())
+      run = run_once(source, directory, folder)
+      Board.finish(name, directory, run.outcome, run.ended_at)
     }
   }
 }
@@ -99,7 +103,7 @@ fn shell_arguments(source: Source, directory: Directory?) -> List<Text> {
 // A run can outlive our attempt to kill it, as on a dead network disk, and can outlive the daemon
 // too. So each run inherits a lock on its item's file, which the system releases only when the last
 // process that has it open is gone. The others are found by their process group.
-fn run_once(source: Source, directory: Directory?, folder: Path) -> Outcome {
+fn run_once(source: Source, directory: Directory?, folder: Path) -> Run {
   claim before exec.start(_, _) { io.File.lock returned _ }
   claim before exec.start(_, _) {
     any lock_files.acquire(_, _) returned file { last survivors.remain(file) returned false }
@@ -125,27 +129,30 @@ fn run_once(source: Source, directory: Directory?, folder: Path) -> Outcome {
   }
 
   // There's no answer unless the command ran, and exited with 0.
-  claim if result is :answered(_) {
+  claim if result.outcome is :answered(_) {
     any exec.run returned run { run.status is :exited(0) }
       or any exec.run failed e { e.result.status is :exited(0) }
   }
 
+  // Its end is one of the times that were read from the clock.
+  claim any uptime returned time { time == result.ended_at }
+
   file = lock_files.acquire(lock_of(source, directory, folder), lock_wait) catch e {
-    return :not_started(if e.reason is :busy { still_alive } else { "{e}" })
+    return not_started(if e.reason is :busy { still_alive } else { "{e}" })
   }
 
   name = lock_files.name_of(source.name, directory)
   has_survivors = {
     own_folder.has_earlier_versions_run(folder, name) or survivors.remain(file)
   } catch e {
-    return :not_started("{e}")
+    return not_started("{e}")
   }
 
-  if has_survivors { return :not_started(still_alive) }
+  if has_survivors { return not_started(still_alive) }
 
   lock = match Exec.from_file(file.handle, 0) {
     :ok(descriptor) => descriptor
-    :failed(cause) => return :not_started("its lock can't be passed on: {cause}")
+    :failed(cause) => return not_started("its lock can't be passed on: {cause}")
   }
 
   // In a tree, whatever the command starts is waited for and then killed, even in a session of its
@@ -156,21 +163,35 @@ fn run_once(source: Source, directory: Directory?, folder: Path) -> Outcome {
     first_extra_fd: survivors.lock_fd,
   }
 
-  result = exec.run(
-    exec.any_program("/bin/sh", shell_arguments(source, directory)),
-    options,
-    timeout: source.timeout.length,
-    max_output_bytes: max_output_bytes,
-    stop: exec.StopOptions { grace: stop_grace, read_after: leftover_time },
+  var end = RunEnd(uptime())
+  result = tasks.cancel_when_with(
+    edit end,
+    () => exec.run(
+      exec.any_program("/bin/sh", shell_arguments(source, directory)),
+      options,
+      timeout: source.timeout.length,
+      max_output_bytes: max_output_bytes,
+      stop: exec.StopOptions { grace: stop_grace, read_after: leftover_time },
+    ),
+    (edit watched) => keep_looking(edit watched),
   ) catch e {
     e.result
   }
+
+  end.look(uptime())
 
   // This removes the run's note before its group's ID can be reused. If it fails, so be it: the
   // next run looks again.
   _ = as_cleanup(() => survivors.remain(file)) catch _ {}
 
-  outcome_of(result)
+  Run { outcome: outcome_of(result), ended_at: end.time }
+}
+
+fn not_started(why: Str) -> Run { Run { outcome: :not_started(why), ended_at: uptime() } }
+
+// Returns when the task is canceled.
+fn keep_looking(edit end: RunEnd) {
+  while tasks.sleep(run_end.look_interval) is :woke { end.look(uptime()) }
 }
 
 fn outcome_of(run: exec.RunResult) -> Outcome {

@@ -20,7 +20,7 @@ fn make_runs_folder() { io.make_folders(own_folder.runs("w")) }
 fn outcome_with(script: Script, directory: Directory? = none) -> Outcome {
   make_runs_folder()
   Exec.register("/bin/sh", script)
-  run_once(clock_source, directory, "w")
+  run_once(clock_source, directory, "w").outcome
 }
 
 test "a command's answer is read if it succeeds" {
@@ -82,7 +82,7 @@ test "a run that's alive in one directory holds back only that item, in that dir
     (clock_source, some(Directory("/" + "a".repeat(4094))), true),
     (other_source, some(Directory("/w/a")), true),
   ] {
-    outcome = run_once(source, directory, "w")
+    outcome = run_once(source, directory, "w").outcome
     expect outcome == if may_run { :answered(:blank(0)) } else { :not_started(still_alive) }
   }
 }
