@@ -70,8 +70,8 @@ None.
 - A run counts as under way, so that its directory can't be forgotten, while it waits for its lock
   and while it's being killed.
 - An answer's age counts from the end of its run, and includes time that the machine spends
-  suspended. If a suspension makes a run outlast its timeout, the age counts from that timeout.
-- A suspension, or any stall of the daemon for over half a second, counts as a pause.
+  suspended. It never counts from later than the run's timeout.
+- A suspension counts as a pause, and so may a stall of the daemon on a very busy machine.
 - A poke's `grace` counts from when the daemon reads it, which a pause may delay.
 - The config is read once, at the start. A name is 1 to 100 letters, digits, `_` or `-`, and doesn't
   begin with `-`.
