@@ -8,6 +8,7 @@ import tasks
 import unicode
 import server/scenarios {
   CommandResult, HostProcess, anonymous, main_host, move_clock, run_command, start_command, wait,
+  write_file,
 }
 
 with scenarios
@@ -158,6 +159,61 @@ test "commands stop when nobody views them, and start again when someone does" {
     expect line("80 clock") == "Wed 14:05?"
     wait(1s)
     expect line("80 clock") == "Wed 14:05"
+  })
+}
+
+test "a run goes on after its viewers have left" {
+  setup = `{"idle_after": "500ms", "items": [{"name": "slow", "command": "sleep 2; echo done"}]}`
+  with_config(setup, _ => {
+    Exec.register("/bin/sh", Script { steps: [:sleep(2s), :stdout("done\n")] })
+    _ = line("80")
+    wait(3s)
+    expect status() == "slow: not viewed, fresh\n"
+    expect line("80") == "done"
+  })
+}
+
+test "an item that's hidden for lack of room is still viewed" {
+  setup = """
+    \{"idle_after": "1s", "items": [\{"name": "song", "command": "player", "interval": "200ms"}]}
+    """
+  with_config(setup, _ => {
+    answers("player", "Bohemian Rhapsody\n")
+    start = Clock.monotonic()
+    for count in 1..=15 {
+      expect line("3") == ""
+      wait(start + 200ms * count - Clock.monotonic())
+      expect runs_of("player") == count
+    }
+
+    expect line("80") == "Bohemian Rhapsody"
+  })
+}
+
+test "two items with the same command run at once" {
+  setup = `{"items": [{"name": "a", "command": "greet"}, {"name": "b", "command": "greet"}]}`
+  with_config(setup, _ => {
+    Exec.register("/bin/sh", Script { steps: [:sleep(1s), :stdout("hi\n")] })
+    _ = line("80")
+    wait(500ms)
+    expect status() == "a: running, no answer yet\nb: running, no answer yet\n"
+    wait(1s)
+    expect line("80") == "hi | hi"
+  })
+}
+
+test "the config is read only at the start" {
+  with_config(`{"items": [{"name": "a", "command": "echo one"}]}`, _ => {
+    answers("echo one", "one\n")
+    answers("echo two", "two\n")
+    warm_up()
+    edited = `{"items": [{"name": "a", "command": "echo two"}, {"name": "b", "command": "date"}]}`
+    write_file("/config/statusline/config.json", edited)
+    expect run_command("poke a") == CommandResult {}
+    wait(1s)
+    expect line("80") == "one" and runs_of("echo one") == 2
+    expect run_command("line 80 b")
+      == CommandResult { exit_code: 2, stderr: "statusline: no item is named b\n" }
   })
 }
 

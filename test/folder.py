@@ -67,6 +67,17 @@ def a_socket_that_another_program_left_stays():
     assert state("run/socket") == before and os.listdir("run") == ["socket"]
 
 
+def a_plain_file_named_socket_stays_even_in_a_used_folder():
+    enter_new_folder()
+    with daemon(ITEMS):
+        pass
+    Path("run/socket").unlink(missing_ok=True)
+    Path("run/socket").write_text("data")
+    result = subprocess.run(serve_command(ITEMS), capture_output=True, timeout=10)
+    assert result.returncode == 1 and b"socket" in result.stderr, result
+    assert Path("run/socket").read_text() == "data"
+
+
 def a_folder_that_an_earlier_version_has_used_works():
     enter_new_folder()
     directory = make_directory("a", "main")
@@ -109,5 +120,6 @@ a_folder_that_an_earlier_version_has_used_works()
 my_files_stay_as_they_are(ITEMS)
 my_files_stay_as_they_are([])
 a_socket_that_another_program_left_stays()
+a_plain_file_named_socket_stays_even_in_a_used_folder()
 an_earlier_versions_run_isnt_started_twice("a child with the run's descriptors")
 an_earlier_versions_run_isnt_started_twice("a child without them")

@@ -101,9 +101,26 @@ def what_doesnt_finish_is_killed():
         assert is_gone(int(Path("pid").read_text()))
 
 
+def the_wait_counts_toward_the_timeout():
+    for timeout, line, state in [("200ms", "bg?", "failed: it timed out"), ("2s", "up", "fresh")]:
+        with daemon([{"name": "bg", "command": "sleep 60 & echo up", "timeout": timeout}]):
+            assert run_all() == line
+            assert ask("status") == f"ok bg: waiting, {state}\n"
+
+
+def only_the_commands_own_exit_counts():
+    items = [{"name": "up", "command": "(exit 3) & echo up"}, {"name": "k", "command": "kill -9 $$"}]
+    with daemon(items):
+        assert run_all() == "up | k?"
+        status = ask("status")
+        assert status == "ok up: waiting, fresh\nk: waiting, failed: it was killed by signal 9\n"
+
+
 a_script_that_keeps_a_log_gives_its_warning()
 a_late_word_counts_unless_the_command_failed()
 whatever_finishes_in_time_is_in_the_answer()
 so_is_a_process_that_the_command_didnt_start()
 nothing_else_is_waited_for()
 what_doesnt_finish_is_killed()
+the_wait_counts_toward_the_timeout()
+only_the_commands_own_exit_counts()

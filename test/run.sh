@@ -20,7 +20,7 @@ has_lines() { test -e "$2" && test "$(wc -l < "$2")" -ge "$1"; }
 is_gone() { ! grep -qs '^State:.[^Z]' "/proc/$1/status"; }
 
 start_daemon() {
-  GREETING=hello "$PROGRAM" --folder run serve --config config.json < config.json &
+  GREETING=hello STET_X=1 OTHER=2 "$PROGRAM" --folder run serve --config config.json < config.json &
   daemon=$!
   wait_for reports city
 }
@@ -40,6 +40,7 @@ cat > config.json <<'END'
   {"name": "note", "command": "cat note"},
   {"name": "stubborn", "command": "sh stubborn.sh", "interval": "50ms", "timeout": "500ms"},
   {"name": "context", "command": "echo $GREETING $(pwd -P) $(wc -c)"},
+  {"name": "variables", "command": "echo \"${STET_X-none} ${OTHER-none}\""},
   {"name": "tidy", "command": "trap 'touch tidied; exit' TERM; sleep 60 & wait", "timeout": "2s"},
   {"name": "flood", "command": "yes"},
   {"name": "forks", "command": "sleep 60 & echo $! > forks.pid; echo forked"},
@@ -72,8 +73,9 @@ test ! -e overlaps
 shows '21°' 3 slow city stubborn
 reports 'slow: running'
 
-echo "A command gets the daemon's environment and folder, but not its input."
+echo "A command gets the daemon's environment and folder, but not its input or Stet's variables."
 wait_for shows "hello $(pwd -P) 0" 9999 context
+wait_for shows 'none 2' 80 variables
 
 echo "A command that times out has a chance to clean up."
 statusline line 80 tidy > /dev/null
