@@ -1,9 +1,10 @@
 // The daemon's state: every item, by name. It's all that the clients' tasks and the commands' tasks
 // share, and none of its methods can wait, so a command has no way to hold up a client.
 import tasks
+import ./boot_clock { Uptime }
 import ./config { Config, Name }
 import ./directory { Directory }
-import ./item { Outcome, Uptime }
+import ./item { Outcome }
 import ./label { Label }
 import ./layout { Entry }
 import ./places { Places }

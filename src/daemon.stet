@@ -5,6 +5,7 @@ import streams
 import tasks
 import unix
 import ./board { Board, Items }
+import ./boot_clock { uptime }
 import ./config { Config, Source }
 import ./directory { BadDirectory }
 import ./label { Label }
@@ -13,7 +14,7 @@ import ./lock_files
 import ./own_folder
 import ./places
 import ./protocol { BadRequest, Reply, Request }
-import ./runner { uptime }
+import ./runner
 
 // How long a client has to send its request and read the reply.
 const client_time = 5s

@@ -1,10 +1,8 @@
 // One item of the line: when its command runs, and whether its answer is old.
 import ./answer { Answer }
+import ./boot_clock { Uptime }
 import ./label { Label }
 import ./layout { Entry }
-
-// The time since the machine started, including the time that it was suspended.
-pub type Uptime = Duration
 
 // How soon to try again when a command couldn't even be started.
 const retry_delay = 1s

@@ -13,6 +13,7 @@ import sockets
 import system
 import unix
 import ./board { Board }
+import ./boot_clock
 import ./client
 import ./config { Config, Name }
 import ./daemon
@@ -31,7 +32,7 @@ claim never uses Board.finish except [runner.keep_running]
 claim never uses Board.view except [daemon.reply_to]
 claim never uses net.Conn.add except [daemon.serve_client, client.ask]
 claim never uses Net.write except [net.Conn.add, runner.keep_running]
-claim never uses Process.read_clock except [runner.uptime]
+claim never uses Process.read_clock except [boot_clock.uptime]
 
 // Runs status commands, and fits their latest answers into a line.
 data Options {

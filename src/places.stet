@@ -1,7 +1,8 @@
 // The places where one item answers. An ordinary item has a single place, which serves every
 // request. A per-directory item has one for each directory that it remembers.
+import ./boot_clock { Uptime }
 import ./directory { Directory }
-import ./item { Item, Outcome, Pace, Uptime }
+import ./item { Item, Outcome, Pace }
 import ./label { Label }
 import ./layout { Entry }
 

@@ -6,12 +6,13 @@ import tasks
 import unix
 import ./answer
 import ./board { Board }
+import ./boot_clock { Uptime, uptime }
 import ./config { Source }
 import ./directory { Directory }
-import ./item { Outcome, Uptime }
+import ./item { Outcome }
 import ./lock_files
 import ./own_folder
-import ./run_end { RunEnd }
+import ./run_end
 import ./survivors
 
 const max_output_bytes = 64 << 10
@@ -38,14 +39,6 @@ const launcher = """
   """
 
 data Run { outcome: Outcome, ended_at: Uptime }
-
-// Unlike the monotonic clock, this one runs while a laptop sleeps, so its answers are old when it
-// wakes. Unlike the wall clock, it can't be set back.
-pub fn uptime() -> Uptime {
-  claim last Process.read_clock(:since_boot) returned nanos and result.micros() == nanos / 1000
-
-  Process.read_clock(:since_boot) / 1000 * 1us
-}
 
 // Runs the command for whichever directory has this slot. Returns when the task is canceled.
 pub fn keep_running(source: Source, slot: Size, folder: Path) {
@@ -163,36 +156,26 @@ fn run_once(source: Source, directory: Directory?, folder: Path) -> Run {
     first_extra_fd: survivors.lock_fd,
   }
 
-  var end = RunEnd(uptime())
-  result = tasks.cancel_when_with(
-    edit end,
+  (result, ended_at) = run_end.watch(
     () => exec.run(
       exec.any_program("/bin/sh", shell_arguments(source, directory)),
       options,
       timeout: source.timeout.length,
       max_output_bytes: max_output_bytes,
       stop: exec.StopOptions { grace: stop_grace, read_after: leftover_time },
-    ),
-    (edit watched) => keep_looking(edit watched),
-  ) catch e {
-    e.result
-  }
-
-  end.look(uptime())
+    ) catch e {
+      e.result
+    }
+  )
 
   // This removes the run's note before its group's ID can be reused. If it fails, so be it: the
   // next run looks again.
   _ = as_cleanup(() => survivors.remain(file)) catch _ {}
 
-  Run { outcome: outcome_of(result), ended_at: end.time }
+  Run { outcome: outcome_of(result), ended_at }
 }
 
 fn not_started(why: Str) -> Run { Run { outcome: :not_started(why), ended_at: uptime() } }
-
-// Returns when the task is canceled.
-fn keep_looking(edit end: RunEnd) {
-  while tasks.sleep(run_end.look_interval) is :woke { end.look(uptime()) }
-}
 
 fn outcome_of(run: exec.RunResult) -> Outcome {
   // A run that failed never passes for one that answered.
