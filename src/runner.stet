@@ -1,6 +1,7 @@
 // Runs one item's command, over and over, in a task of its own for each of the item's slots.
 import exec
 import io
+import net
 import system
 import tasks
 import unix
@@ -27,8 +28,6 @@ const leftover_time = 500ms
 // lock can briefly outlast its run.
 const lock_wait = 500ms
 
-const still_alive = "an earlier run is still alive"
-
 // A shell script that becomes the shell that runs the command in $1, in the directory $2 if there
 // is one. That can hang, so it's entered here and not by the daemon, and only once the note is
 // left.
@@ -37,6 +36,12 @@ const launcher = """
   if [ $# = 2 ]; then cd -P -- "$2" || exit; fi
   exec /bin/sh -c -- "$1"
   """
+
+type StillAlive {}
+
+StillAlive is Shown {
+  fn text(self) -> LogLine { "an earlier run is still alive" }
+}
 
 data Run { outcome: Outcome, ended_at: Uptime }
 
@@ -78,9 +83,7 @@ pub fn keep_running(source: Source, slot: Size, folder: Path) {
   }
 }
 
-fn lock_of(source: Source, directory: Directory?, folder: Path) -> Path {
-  "{own_folder.runs(folder)}/{lock_files.name_of(source.name, directory)}"
-}
+fn lock_of(name: Str, folder: Path) -> Path { "{own_folder.runs(folder)}/{name}" }
 
 // The directory is an argument of its own, so no part of its name is read as code.
 fn shell_arguments(source: Source, directory: Directory?) -> List<Text> {
@@ -97,7 +100,6 @@ fn shell_arguments(source: Source, directory: Directory?) -> List<Text> {
 // too. So each run inherits a lock on its item's file, which the system releases only when the last
 // process that has it open is gone. The others are found by their process group.
 fn run_once(source: Source, directory: Directory?, folder: Path) -> Run {
-  claim before exec.start(_, _) { io.File.lock returned _ }
   claim before exec.start(_, _) {
     any lock_files.acquire(_, _) returned file { last survivors.remain(file) returned false }
   }
@@ -114,7 +116,7 @@ fn run_once(source: Source, directory: Directory?, folder: Path) -> Run {
     timeout == source.timeout.length
       and options.group is :tree(_)
       and any lock_files.acquire(path, _) returned file {
-        path == lock_of(source, directory, folder)
+        path == lock_of(lock_files.name_of(source.name, directory), folder)
           and any Exec.from_file(handle, _) returned :ok(lock) {
             handle == file.handle and options.extra_fds == [lock.id()]
           }
@@ -130,24 +132,38 @@ fn run_once(source: Source, directory: Directory?, folder: Path) -> Run {
   // Its end is one of the times that were read from the clock.
   claim any uptime returned time { time == result.ended_at }
 
-  file = lock_files.acquire(lock_of(source, directory, folder), lock_wait) catch e {
-    return not_started(if e.reason is :busy { still_alive } else { "{e}" })
-  }
-
-  name = lock_files.name_of(source.name, directory)
-  has_survivors = {
-    own_folder.has_earlier_versions_run(folder, name) or survivors.remain(file)
-  } catch e {
+  file = lock_for_new_run(folder, lock_files.name_of(source.name, directory)) catch e {
     return not_started("{e}")
   }
-
-  if has_survivors { return not_started(still_alive) }
 
   lock = match Exec.from_file(file.handle, 0) {
     :ok(descriptor) => descriptor
     :failed(cause) => return not_started("its lock can't be passed on: {cause}")
   }
 
+  (result, ended_at) = run_end.watch(() => run_shell(source, directory, lock))
+
+  // This removes the run's note before its group's ID can be reused. If it fails, so be it: the
+  // next run looks again.
+  _ = as_cleanup(() => survivors.remain(file)) catch _ {}
+
+  Run { outcome: outcome_of(result), ended_at }
+}
+
+// Returns the file that a new run is to inherit, locked. Fails if an earlier run is alive.
+fn lock_for_new_run(folder: Path, name: Str) -> io.File {
+  file = lock_files.acquire(lock_of(name, folder), lock_wait) catch io.Error { reason: :busy, .. } {
+    fail StillAlive {}
+  }
+
+  if own_folder.has_earlier_versions_run(folder, name) or survivors.remain(file) {
+    fail StillAlive {}
+  }
+
+  file
+}
+
+fn run_shell(source: Source, directory: Directory?, lock: net.Conn) -> exec.RunResult {
   // In a tree, whatever the command starts is waited for and then killed, even in a session of its
   // own. `read_after` is for a process outside the tree, to which it has handed its output.
   options = exec.Start {
@@ -156,23 +172,15 @@ fn run_once(source: Source, directory: Directory?, folder: Path) -> Run {
     first_extra_fd: survivors.lock_fd,
   }
 
-  (result, ended_at) = run_end.watch(
-    () => exec.run(
-      exec.any_program("/bin/sh", shell_arguments(source, directory)),
-      options,
-      timeout: source.timeout.length,
-      max_output_bytes: max_output_bytes,
-      stop: exec.StopOptions { grace: stop_grace, read_after: leftover_time },
-    ) catch e {
-      e.result
-    }
-  )
-
-  // This removes the run's note before its group's ID can be reused. If it fails, so be it: the
-  // next run looks again.
-  _ = as_cleanup(() => survivors.remain(file)) catch _ {}
-
-  Run { outcome: outcome_of(result), ended_at }
+  exec.run(
+    exec.any_program("/bin/sh", shell_arguments(source, directory)),
+    options,
+    timeout: source.timeout.length,
+    max_output_bytes: max_output_bytes,
+    stop: exec.StopOptions { grace: stop_grace, read_after: leftover_time },
+  ) catch e {
+    e.result
+  }
 }
 
 fn not_started(why: Str) -> Run { Run { outcome: :not_started(why), ended_at: uptime() } }

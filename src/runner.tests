@@ -7,6 +7,7 @@ import ./board { Items }
 import ./config { Config, Period }
 
 const clock_source = Source { name: "clock", command: "date", interval: Period { length: 5s } }
+const still_alive = "an earlier run is still alive"
 
 with Fs, Disk, Disks, FileInfo, FileControl = FakeDisk.new(),
   Exec, Scripts = FakeExec.new(),
@@ -48,8 +49,8 @@ test "a complaint is reported even if its color is reset on the next line" {
 
 test "a command doesn't start while an earlier run holds its lock" {
   make_runs_folder()
-  _lock = io.lock(lock_of(clock_source, none, "w"))
-  expect outcome_with(Script {}) == :not_started("an earlier run is still alive")
+  _lock = io.lock(lock_of("clock", "w"))
+  expect outcome_with(Script {}) == :not_started(still_alive)
   expect Exec.calls.is_empty()
 }
 
@@ -74,7 +75,7 @@ test "a directory is passed to the shell as an argument of its own" {
 test "a run that's alive in one directory holds back only that item, in that directory" {
   Exec.register("/bin/sh", Script {})
   make_runs_folder()
-  _lock = io.lock(lock_of(clock_source, Directory("/w/a"), "w"))
+  _lock = io.lock(lock_of(lock_files.name_of("clock", Directory("/w/a")), "w"))
   other_source = Source { name: "other", command: "date" }
   for (source, directory, may_run) in [
     (clock_source, some(Directory("/w//a/")), false),
