@@ -10,5 +10,5 @@ limits src/main.stet
   // A client asks for the name of its working directory, and reads nothing in it.
   may read .
   may run /bin/sh -c *
-  only src/runner, src/survivors may use programs
+  only src/runner, src/earlier_runs may use programs
   only src/runner may use Exec, exec.any_program

@@ -1,6 +1,5 @@
 import clock { FakeRandom }
 import system { Disks, FakeDisk }
-import tasks
 import unix { FakeProcess }
 import ./board { Items }
 import ./config { Config, Source }
@@ -50,17 +49,4 @@ test "a file stays for as long as the group in its note is alive" {
   io.remove_tree("/proc/71")
   tidy("locks")
   expect io.list_names("locks").is_empty()
-}
-
-test "a lock that was waited for still keeps others out, if its file was removed meanwhile" {
-  removed = acquire("lock", 0s)
-  (_held, _) = tasks.all(
-    () => acquire("lock", 1s),
-    () => {
-      _ = tasks.sleep(100ms)
-      io.remove("lock")
-      removed.unlock()
-    },
-  )
-  expect acquire("lock", 0s) fails io.Error { reason: :busy, .. }
 }

@@ -18,15 +18,14 @@ import ./client
 import ./config { Config, Name }
 import ./daemon
 import ./directory { BadDirectory, Directory }
-import ./lock_files
+import ./earlier_runs
 import ./protocol { Request }
 import ./runner
-import ./survivors
 
 // The claims on these functions cover the whole program, since nothing goes around them.
 claim never uses Exec except [runner.keep_running]
-claim never uses programs except [runner.keep_running, survivors.remain]
-claim never uses io.remove except [lock_files.remove_unless_alive]
+claim never uses programs except [runner.keep_running, earlier_runs.has_survivors]
+claim never uses io.remove except [earlier_runs.remove_unless_alive]
 claim never uses Board.start except [runner.keep_running]
 claim never uses Board.finish except [runner.keep_running]
 claim never uses Board.view except [daemon.reply_to]

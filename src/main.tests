@@ -10,6 +10,7 @@ import server/scenarios {
   CommandResult, HostProcess, anonymous, main_host, move_clock, run_command, start_command, wait,
   write_file,
 }
+import ./lock_files
 
 with scenarios
 

@@ -2,9 +2,10 @@
 // and removes files only in one subfolder, whose name README.md reserves.
 import error
 import io
-import ./survivors
 
 pub fn runs(folder: Path) -> Path { "{folder}/.statusline-runs" }
+
+pub fn lock_file(folder: Path, name: Str) -> Path { "{runs(folder)}/{name}" }
 
 // Keeps other daemons out until the lock is dropped. The lock's file is never written, so it may be
 // the user's.
@@ -30,16 +31,10 @@ fn has_been_used(folder: Path) -> Bool {
   io.exists(runs(folder)) or (io.exists("{folder}/runs") and io.exists("{folder}/lock"))
 }
 
-// Whether a run that an earlier version started is still alive. The file of this name in runs/ may
-// as well be the user's, so it's only read.
-pub fn has_earlier_versions_run(folder: Path, name: Str) -> Bool {
-  file = io.Folder.open_to_read(folder).open("runs/{name}") catch e {
-    if e.reason is :missing | :not_folder | :is_folder | :not_file | :link | :denied {
-      return false
-    }
-
+// Opens the file of this name in runs/ for reading, if there is one.
+pub fn open_old_lock_file(folder: Path, name: Str) -> io.File? {
+  io.Folder.open_to_read(folder).open("runs/{name}") catch e {
+    if e.reason is :missing | :not_folder | :is_folder | :not_file | :link | :denied { return none }
     fail e
   }
-
-  survivors.are_shown_by(file)
 }

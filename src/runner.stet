@@ -1,6 +1,5 @@
 // Runs one item's command, over and over, in a task of its own for each of the item's slots.
 import exec
-import io
 import net
 import system
 import tasks
@@ -10,11 +9,11 @@ import ./board { Board }
 import ./boot_clock { Uptime, uptime }
 import ./config { Source }
 import ./directory { Directory }
+import ./earlier_runs
 import ./item { Outcome }
 import ./lock_files
 import ./own_folder
 import ./run_end
-import ./survivors
 
 const max_output_bytes = 64 << 10
 
@@ -24,24 +23,14 @@ const stop_grace = 1s
 // How long the processes that a command leaves behind have to finish, once it has exited.
 const leftover_time = 500ms
 
-// A process that's being started for another item has a copy of our descriptors for a moment, so a
-// lock can briefly outlast its run.
-const lock_wait = 500ms
-
 // A shell script that becomes the shell that runs the command in $1, in the directory $2 if there
 // is one. That can hang, so it's entered here and not by the daemon, and only once the note is
 // left.
 const launcher = """
-  {survivors.leave_note}
+  {earlier_runs.leave_note}
   if [ $# = 2 ]; then cd -P -- "$2" || exit; fi
   exec /bin/sh -c -- "$1"
   """
-
-type StillAlive {}
-
-StillAlive is Shown {
-  fn text(self) -> LogLine { "an earlier run is still alive" }
-}
 
 data Run { outcome: Outcome, ended_at: Uptime }
 
@@ -83,8 +72,6 @@ pub fn keep_running(source: Source, slot: Size, folder: Path) {
   }
 }
 
-fn lock_of(name: Str, folder: Path) -> Path { "{own_folder.runs(folder)}/{name}" }
-
 // The directory is an argument of its own, so no part of its name is read as code.
 fn shell_arguments(source: Source, directory: Directory?) -> List<Text> {
   claim result.size == if directory is none { 4 } else { 5 }
@@ -96,12 +83,12 @@ fn shell_arguments(source: Source, directory: Directory?) -> List<Text> {
   arguments
 }
 
-// A run can outlive our attempt to kill it, as on a dead network disk, and can outlive the daemon
-// too. So each run inherits a lock on its item's file, which the system releases only when the last
-// process that has it open is gone. The others are found by their process group.
+// Runs the command, unless an earlier run of it is still alive in this directory.
 fn run_once(source: Source, directory: Directory?, folder: Path) -> Run {
   claim before exec.start(_, _) {
-    any lock_files.acquire(_, _) returned file { last survivors.remain(file) returned false }
+    any earlier_runs.acquire(_, _) returned file {
+      last earlier_runs.has_survivors(file) returned false
+    }
   }
 
   claim exec.start.calls.size <= 1
@@ -115,8 +102,8 @@ fn run_once(source: Source, directory: Directory?, folder: Path) -> Run {
   claim before exec.run(_, options, timeout, _, _, _) {
     timeout == source.timeout.length
       and options.group is :tree(_)
-      and any lock_files.acquire(path, _) returned file {
-        path == lock_of(lock_files.name_of(source.name, directory), folder)
+      and any earlier_runs.acquire(path, _) returned file {
+        path == own_folder.lock_file(folder, lock_files.name_of(source.name, directory))
           and any Exec.from_file(handle, _) returned :ok(lock) {
             handle == file.handle and options.extra_fds == [lock.id()]
           }
@@ -132,10 +119,8 @@ fn run_once(source: Source, directory: Directory?, folder: Path) -> Run {
   // Its end is one of the times that were read from the clock.
   claim any uptime returned time { time == result.ended_at }
 
-  file = lock_for_new_run(folder, lock_files.name_of(source.name, directory)) catch e {
-    return not_started("{e}")
-  }
-
+  name = lock_files.name_of(source.name, directory)
+  file = earlier_runs.lock_for_new_run(folder, name) catch e { return not_started("{e}") }
   lock = match Exec.from_file(file.handle, 0) {
     :ok(descriptor) => descriptor
     :failed(cause) => return not_started("its lock can't be passed on: {cause}")
@@ -143,24 +128,10 @@ fn run_once(source: Source, directory: Directory?, folder: Path) -> Run {
 
   (result, ended_at) = run_end.watch(() => run_shell(source, directory, lock))
 
-  // This removes the run's note before its group's ID can be reused. If it fails, so be it: the
-  // next run looks again.
-  _ = as_cleanup(() => survivors.remain(file)) catch _ {}
+  // If this fails, so be it: the next run looks again.
+  as_cleanup(() => earlier_runs.clear_note_unless_alive(file)) catch _ {}
 
   Run { outcome: outcome_of(result), ended_at }
-}
-
-// Returns the file that a new run is to inherit, locked. Fails if an earlier run is alive.
-fn lock_for_new_run(folder: Path, name: Str) -> io.File {
-  file = lock_files.acquire(lock_of(name, folder), lock_wait) catch io.Error { reason: :busy, .. } {
-    fail StillAlive {}
-  }
-
-  if own_folder.has_earlier_versions_run(folder, name) or survivors.remain(file) {
-    fail StillAlive {}
-  }
-
-  file
 }
 
 fn run_shell(source: Source, directory: Directory?, lock: net.Conn) -> exec.RunResult {
@@ -169,7 +140,7 @@ fn run_shell(source: Source, directory: Directory?, lock: net.Conn) -> exec.RunR
   options = exec.Start {
     group: :tree(leftover_time),
     extra_fds: [lock.id()],
-    first_extra_fd: survivors.lock_fd,
+    first_extra_fd: earlier_runs.lock_fd,
   }
 
   exec.run(

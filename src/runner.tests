@@ -1,5 +1,6 @@
 import clock { FakeRandom }
 import exec { FakeExec, FakeStreams, Script, Scripts }
+import io
 import sim
 import system { Disks, FakeDisk }
 import unix { FakeProcess }
@@ -49,7 +50,7 @@ test "a complaint is reported even if its color is reset on the next line" {
 
 test "a command doesn't start while an earlier run holds its lock" {
   make_runs_folder()
-  _lock = io.lock(lock_of("clock", "w"))
+  _lock = io.lock(own_folder.lock_file("w", "clock"))
   expect outcome_with(Script {}) == :not_started(still_alive)
   expect Exec.calls.is_empty()
 }
@@ -75,7 +76,7 @@ test "a directory is passed to the shell as an argument of its own" {
 test "a run that's alive in one directory holds back only that item, in that directory" {
   Exec.register("/bin/sh", Script {})
   make_runs_folder()
-  _lock = io.lock(lock_of(lock_files.name_of("clock", Directory("/w/a")), "w"))
+  _lock = io.lock(own_folder.lock_file("w", lock_files.name_of("clock", Directory("/w/a"))))
   other_source = Source { name: "other", command: "date" }
   for (source, directory, may_run) in [
     (clock_source, some(Directory("/w//a/")), false),
