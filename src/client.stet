@@ -2,6 +2,7 @@
 import error
 import net
 import tasks
+import ./own_folder
 import ./protocol { Reply, Request }
 
 // The daemon replies at once, unless it has been frozen. The status line mustn't freeze with it.
@@ -17,7 +18,7 @@ pub fn ask(folder: Path, request: Request) -> Reply {
   claim if succeeds { last protocol.parse_reply returned some(result) }
 
   tasks.limit_waits(patience, () => {
-    daemon = net.connect_at("{folder}/socket")
+    daemon = net.connect_at(own_folder.socket(folder))
     if not protocol.is_same_user(daemon) { fail error.other("it belongs to another user") }
     daemon.add(request.encode())
     var reply = List<u8>()

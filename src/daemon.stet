@@ -36,7 +36,7 @@ pub fn serve(setup: Config, folder: Path) {
 
   check_file_limit(setup.items.sum(source => places.slot_count(source.per_directory)))
   _lock = own_folder.take_over(folder)
-  listener = net.listen_at("{folder}/socket")
+  listener = net.listen_at(own_folder.socket(folder))
   style = Style {
     separator: Label(setup.separator),
     more_mark: setup.more_mark.map(mark => Label(mark)),
@@ -49,7 +49,7 @@ pub fn serve(setup: Config, folder: Path) {
         Net.close(listener)  // Or new clients would wait until the last hung command is killed.
       },
       () => tasks.each_index(setup.items.size, at => run_slots(setup.items[at], folder)),
-      () => lock_files.keep_tidy(own_folder.runs(folder)),
+      () => lock_files.keep_tidy(folder),
     )
   }
 }

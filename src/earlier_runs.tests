@@ -48,7 +48,7 @@ test "a damaged note is removed, and nothing is signaled" {
 }
 
 test "a new run's file has no note of a run that has ended" {
-  io.make_folders(own_folder.runs("w"))
+  io.make_folders(own_folder.lock_folder("w"))
   io.save(own_folder.lock_file("w", "clock"), stat_line("R", 70, 50))
   ProcessControl.signal_group.answer_next(:failed(:missing))
   expect lock_for_new_run("w", "clock").size() == 0

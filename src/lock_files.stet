@@ -6,20 +6,23 @@ import sha256
 import ./board { Board }
 import ./directory { Directory }
 import ./earlier_runs
+import ./own_folder
 
-// A directory's path may be too long for a file's name, so its hash stands in. No item's name has
-// a dot.
+// A directory's path may be too long for a file's name, so its hash stands in.
 pub fn name_of(item: Str, directory: Directory?) -> Text {
   some(entered) = directory else return item
   "{item}.{codec.hex(sha256.sha256(entered.path))}"
 }
 
+// No item's name has a dot, so only the name of a directory's file does.
+fn is_for_a_directory(name: Str) -> Bool { name.has('.') }
+
 // Removes the files of forgotten directories, including those that an earlier daemon left. Whatever
 // has to stay is tried again when another is forgotten. Returns when the task is canceled.
-pub fn keep_tidy(locks: Path) {
+pub fn keep_tidy(folder: Path) {
   loop {
     end = board.forgot.watch(watch => {
-      tidy(locks) catch _ {}
+      tidy(folder) catch _ {}
       watch.wait()
     })
 
@@ -27,12 +30,12 @@ pub fn keep_tidy(locks: Path) {
   }
 }
 
-fn tidy(locks: Path) {
-  names = io.list_names(locks)
+fn tidy(folder: Path) {
+  names = io.list_names(own_folder.lock_folder(folder))
   in_use = Set.of(Board.remembered().map(((item, directory)) => name_of(item, directory)))
   for name in names {
-    if name.has('.') and not in_use.has(name) {
-      earlier_runs.remove_unless_alive("{locks}/{name}") catch _ {}
+    if is_for_a_directory(name) and not in_use.has(name) {
+      earlier_runs.remove_unless_alive(own_folder.lock_file(folder, name)) catch _ {}
     }
   }
 }

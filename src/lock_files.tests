@@ -10,9 +10,11 @@ with Fs, Disk, Disks, FileInfo, FileControl = FakeDisk.new(),
   Board = Items(Config { items: [Source { name: "git", command: "git", per_directory: true }] })
 
 fn leave_file(item: Str, directory: Directory?) -> io.File {
-  io.make_folders("locks")
-  io.open_to_write("locks/{name_of(item, directory)}")
+  io.make_folders(own_folder.lock_folder("w"))
+  io.open_to_write(own_folder.lock_file("w", name_of(item, directory)))
 }
+
+fn names_left() -> List<Text> { io.list_names(own_folder.lock_folder("w")) }
 
 test "only the files of directories that aren't remembered are removed" {
   _ = Board.view([], Directory("/w/a"), 0s)
@@ -21,20 +23,20 @@ test "only the files of directories that aren't remembered are removed" {
     for path in ["/w/a", "/w/b"] { _ = leave_file(item, Directory(path)) }
   }
 
-  tidy("locks")
-  expect io.list_names("locks") == ["clock", name_of("git", Directory("/w/a"))]
+  tidy("w")
+  expect names_left() == ["clock", name_of("git", Directory("/w/a"))]
 }
 
 test "a file stays for as long as a process holds its lock" {
   held = leave_file("git", Directory("/w/a"))
   held.lock()
   _ = leave_file("git", Directory("/w/b"))
-  tidy("locks")
-  expect io.list_names("locks") == [name_of("git", Directory("/w/a"))]
+  tidy("w")
+  expect names_left() == [name_of("git", Directory("/w/a"))]
 
   held.unlock()
-  tidy("locks")
-  expect io.list_names("locks").is_empty()
+  tidy("w")
+  expect names_left().is_empty()
 }
 
 test "a file stays for as long as the group in its note is alive" {
@@ -43,10 +45,10 @@ test "a file stays for as long as the group in its note is alive" {
   io.save("/proc/71/stat", stat)
   leave_file("git", Directory("/w/a")).add(stat)
   ProcessControl.signal_group.answer_next(:done)
-  tidy("locks")
-  expect io.list_names("locks").size == 1
+  tidy("w")
+  expect names_left().size == 1
 
   io.remove_tree("/proc/71")
-  tidy("locks")
-  expect io.list_names("locks").is_empty()
+  tidy("w")
+  expect names_left().is_empty()
 }

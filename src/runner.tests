@@ -17,10 +17,10 @@ with Fs, Disk, Disks, FileInfo, FileControl = FakeDisk.new(),
   Random = FakeRandom.new(),
   Board = Items(Config { items: [clock_source] })
 
-fn make_runs_folder() { io.make_folders(own_folder.runs("w")) }
+fn make_lock_folder() { io.make_folders(own_folder.lock_folder("w")) }
 
 fn outcome_with(script: Script, directory: Directory? = none) -> Outcome {
-  make_runs_folder()
+  make_lock_folder()
   Exec.register("/bin/sh", script)
   run_once(clock_source, directory, "w").outcome
 }
@@ -49,7 +49,7 @@ test "a complaint is reported even if its color is reset on the next line" {
 }
 
 test "a command doesn't start while an earlier run holds its lock" {
-  make_runs_folder()
+  make_lock_folder()
   _lock = io.lock(own_folder.lock_file("w", "clock"))
   expect outcome_with(Script {}) == :not_started(still_alive)
   expect Exec.calls.is_empty()
@@ -75,7 +75,7 @@ test "a directory is passed to the shell as an argument of its own" {
 
 test "a run that's alive in one directory holds back only that item, in that directory" {
   Exec.register("/bin/sh", Script {})
-  make_runs_folder()
+  make_lock_folder()
   _lock = io.lock(own_folder.lock_file("w", lock_files.name_of("clock", Directory("/w/a"))))
   other_source = Source { name: "other", command: "date" }
   for (source, directory, may_run) in [
@@ -91,7 +91,7 @@ test "a run that's alive in one directory holds back only that item, in that dir
 
 test "a command runs at its interval from a view until the view lapses" {
   sim.set_max_delay(0ms)
-  make_runs_folder()
+  make_lock_folder()
   Exec.register("/bin/sh", Script { steps: [:sleep(1s)] })
   tasks.cancel_when(
     () => {
@@ -110,7 +110,7 @@ test "a command runs at its interval from a view until the view lapses" {
 // Keeps the clock's command running while `scene` plays. Each run takes a second.
 fn while_running(scene: concurrent fn()) {
   sim.set_max_delay(0ms)
-  make_runs_folder()
+  make_lock_folder()
   Exec.register("/bin/sh", Script { steps: [:sleep(1s), :stdout("14:05\n")] })
   tasks.cancel_when(scene, () => keep_running(clock_source, 0, "w"))
 }
@@ -153,12 +153,12 @@ test "a run that's killed, or floods its error stream, gives no answer" {
 
 test "a command doesn't run without a lock, and is tried again a second later" {
   while_running(() => {
-    io.remove(own_folder.runs("w"))
+    io.remove(own_folder.lock_folder("w"))
     expect shown() == ""
     _ = tasks.sleep(500ms)
     expect Exec.calls.is_empty() and Board.status(uptime()).contains("failed")
 
-    make_runs_folder()
+    make_lock_folder()
     _ = tasks.sleep(600ms)
     expect Exec.calls.size == 1
   })
