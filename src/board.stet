@@ -4,7 +4,7 @@ import tasks
 import ./boot_clock { Uptime }
 import ./config { Config, Name }
 import ./directory { Directory }
-import ./item { Outcome }
+import ./job { Outcome }
 import ./label { Label }
 import ./layout { Entry }
 import ./places { Places }
@@ -175,11 +175,11 @@ fn Items.remembered(self) -> List<(Text, Directory)> {
 
 // These three are for the task that runs one of an item's slots, which may still be empty.
 fn Items.is_ready(self, name: Str, slot: Size, now: Uptime) -> Bool {
-  @named(name).slots.get(slot) is some(place) and place.item.is_ready(now)
+  @named(name).slots.get(slot) is some(place) and place.job.is_ready(now)
 }
 
 fn Items.due_at(self, name: Str, slot: Size) -> Uptime {
-  @named(name).slots.get(slot)?.item.due_at else forever
+  @named(name).slots.get(slot)?.job.due_at else forever
 }
 
 fn Items.directory_in(self, name: Str, slot: Size) -> Directory? {

@@ -1,7 +1,7 @@
 // The config file, which lists the commands.
 import json { Json }
 import time
-import ./item { Pace }
+import ./job { Pace }
 import ./label { Label }
 
 // A name goes in requests and names a lock file, so it has no spaces or slashes.

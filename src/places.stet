@@ -2,14 +2,14 @@
 // request. A per-directory item has one for each directory that it remembers.
 import ./boot_clock { Uptime }
 import ./directory { Directory }
-import ./item { Item, Outcome, Pace }
+import ./job { Job, Outcome, Pace }
 import ./label { Label }
 import ./layout { Entry }
 
 const max_directories = 32
 
 // An ordinary item's place has no directory.
-pub data Place { directory: Directory?, item: Item }
+pub data Place { directory: Directory?, job: Job }
 
 pub type Places {
   pub readonly pace: Pace,
@@ -28,12 +28,12 @@ pub type Places {
 pub fn Places.new(pace: Pace, is_per_directory: Bool) -> Places {
   claim result.pace == pace and result.is_per_directory == is_per_directory
   claim result.slots
-    == if is_per_directory { [] } else { [Place { directory: none, item: Item(pace) }] }
+    == if is_per_directory { [] } else { [Place { directory: none, job: Job(pace) }] }
 
   slots: List<Place> = if is_per_directory {
     []
   } else {
-    [Place { directory: none, item: Item(pace) }]
+    [Place { directory: none, job: Job(pace) }]
   }
 
   Places { pace, is_per_directory, slots }
@@ -53,19 +53,19 @@ fn Places.slot_serving(self, asked: Directory?) -> Size? {
 
 // Whether there's no room for another directory, even by forgetting one.
 pub fn Places.is_busy(self) -> Bool {
-  claim result == (@slots.size == 32 and every place in @slots { place.item.is_running })
+  claim result == (@slots.size == 32 and every place in @slots { place.job.is_running })
 
-  @slots.size == max_directories and @slots.all(place => place.item.is_running)
+  @slots.size == max_directories and @slots.all(place => place.job.is_running)
 }
 
 // The slot that was viewed longest ago, of those with no run under way.
 fn Places.slot_to_forget(self) -> Size? {
-  claim (result is none) == @slots.all(place => place.item.is_running)
+  claim (result is none) == @slots.all(place => place.job.is_running)
   claim if result is some(at) { @may_forget(at) }
 
   var oldest: Size? = none
   for at, place in @slots {
-    if place.item.is_running { continue }
+    if place.job.is_running { continue }
     if oldest is some(other) and @slots[other].viewed_at() <= place.viewed_at() { continue }
     oldest = at
   }
@@ -73,7 +73,7 @@ fn Places.slot_to_forget(self) -> Size? {
   oldest
 }
 
-fn Place.viewed_at(self) -> Uptime { @item.viewed_at else 0s }
+fn Place.viewed_at(self) -> Uptime { @job.viewed_at else 0s }
 
 // Returns true if that made it forget another directory.
 pub fn Places.view(edit self, asked: Directory?, now: Uptime) -> Bool {
@@ -85,19 +85,19 @@ pub fn Places.view(edit self, asked: Directory?, now: Uptime) -> Bool {
   }
 
   claim every at, was in old @slots {
-    if was.item.is_running {
-      @slots[at].directory == was.directory and @slots[at].item.is_running
+    if was.job.is_running {
+      @slots[at].directory == was.directory and @slots[at].job.is_running
     }
   }
 
   if @slot_serving(asked) is some(at) {
-    @slots[at].item.view(now)
+    @slots[at].job.view(now)
     return false
   }
 
   if asked is none { return false }
-  var place = Place { directory: asked, item: Item(@pace) }
-  place.item.view(now)
+  var place = Place { directory: asked, job: Job(@pace) }
+  place.job.view(now)
   if @slots.size < max_directories {
     @slots.push(place)
     return false
@@ -116,16 +116,16 @@ pub fn Places.entry(self, name: Str, asked: Directory?, now: Uptime, old_mark: L
   // It's never another directory's answer, and it's nothing at all if the request has no directory.
   claim if @is_per_directory and result is some(entry) {
     asked is not none
-      and (entry == item.marked_name(name, 0, old_mark) or any place in @slots {
-        place.directory == asked and place.item.appears_as(entry, name, now, old_mark)
+      and (entry == job.marked_name(name, 0, old_mark) or any place in @slots {
+        place.directory == asked and place.job.appears_as(entry, name, now, old_mark)
       })
   }
 
   // An ordinary item ignores the directory.
-  claim if not @is_per_directory { result == @slots[0].item.entry(name, now, old_mark) }
+  claim if not @is_per_directory { result == @slots[0].job.entry(name, now, old_mark) }
 
-  if @slot_serving(asked) is some(at) { return @slots[at].item.entry(name, now, old_mark) }
-  if asked is not none and @is_busy() { item.marked_name(name, 0, old_mark) } else { none }
+  if @slot_serving(asked) is some(at) { return @slots[at].job.entry(name, now, old_mark) }
+  if asked is not none and @is_busy() { job.marked_name(name, 0, old_mark) } else { none }
 }
 
 // With no directory, it pokes them all.
@@ -134,7 +134,7 @@ pub fn Places.poke(edit self, asked: Directory?, now: Uptime) {
   claim every at, was in old @slots { asked is none or was.serves(asked) or @slots[at] == was }
 
   for edit place in @slots {
-    if asked is none or place.serves(asked) { place.item.poke(now) }
+    if asked is none or place.serves(asked) { place.job.poke(now) }
   }
 }
 
@@ -149,7 +149,7 @@ pub fn Places.start(edit self, directory: Directory?, now: Uptime) -> Bool {
   claim @changes_only(old self, directory)
 
   at = @slot_of(directory) else return false
-  @slots[at].item.start(now)
+  @slots[at].job.start(now)
 }
 
 pub fn Places.finish(edit self, directory: Directory?, take outcome: Outcome, ended_at: Uptime) {
@@ -157,15 +157,15 @@ pub fn Places.finish(edit self, directory: Directory?, take outcome: Outcome, en
   claim @changes_only(old self, directory)
 
   at = @slot_of(directory) else panic("a directory isn't forgotten while it has a run under way")
-  @slots[at].item.finish(outcome, ended_at)
+  @slots[at].job.finish(outcome, ended_at)
 }
 
 // Has a line for each place.
 pub fn Places.status(self, name: Str, now: Uptime) -> Text {
-  if @slots.is_empty() { return "{name}: {Item(@pace).status(now)}" }
+  if @slots.is_empty() { return "{name}: {Job(@pace).status(now)}" }
 
   @slots
-    .map(place => (place.title(name), place.item.status(now)))
+    .map(place => (place.title(name), place.job.status(now)))
     .sorted()
     .map(((title, status)) => "{title}: {status}")
     .join("\n")
@@ -180,7 +180,7 @@ fn Place.title(self, name: Str) -> Text {
 pub spec fn Places.is_left_out(self, asked: Directory?, now: Uptime) -> Bool {
   if @slots.any(place => place.serves(asked)) {
     every place in @slots {
-      if place.serves(asked) { place.item.is_left_out(now) }
+      if place.serves(asked) { place.job.is_left_out(now) }
     }
   } else {
     asked is none or not @is_busy()
@@ -198,7 +198,7 @@ pub spec fn Places.appears_as(
 ) -> Bool {
   if @slots.any(place => place.serves(asked)) {
     every place in @slots {
-      if place.serves(asked) { place.item.appears_as(entry, name, now, old_mark) }
+      if place.serves(asked) { place.job.appears_as(entry, name, now, old_mark) }
     }
   } else {
     entry.long.chars == Label(name).chars + old_mark.chars
@@ -208,8 +208,8 @@ pub spec fn Places.appears_as(
 }
 
 spec fn Places.may_forget(self, at: Int) -> Bool {
-  0 <= at < @slots.size and not @slots[at].item.is_running and every other in @slots {
-    other.item.is_running or (@slots[at].item.viewed_at else 0s) <= (other.item.viewed_at else 0s)
+  0 <= at < @slots.size and not @slots[at].job.is_running and every other in @slots {
+    other.job.is_running or (@slots[at].job.viewed_at else 0s) <= (other.job.viewed_at else 0s)
   }
 }
 
@@ -225,9 +225,9 @@ pub spec fn Places.is_after_view(self, was: Places, asked: Directory?, now: Upti
         at < was.slots.size and place == was.slots[at]
       } else if is_known {
         place.directory == was.slots[at].directory
-          and place.item.is_after_view(was.slots[at].item, now)
+          and place.job.is_after_view(was.slots[at].job, now)
       } else {
-        place.item.is_after_view(Item(was.pace), now)
+        place.job.is_after_view(Job(was.pace), now)
           and if was.slots.size < 32 { at == was.slots.size } else { was.may_forget(at) }
       }
     }
@@ -237,11 +237,11 @@ pub spec fn Places.is_after_view(self, was: Places, asked: Directory?, now: Upti
 pub spec fn Places.is_no_fresher_than(self, was: Places) -> Bool {
   @slots.size >= was.slots.size and every at, place in @slots {
     if at < was.slots.size and place.directory == was.slots[at].directory {
-      place.item.is_no_fresher_than(was.slots[at].item)
+      place.job.is_no_fresher_than(was.slots[at].job)
     } else {
       place.directory is not none
-        and place.item.answer is none
-        and (at >= was.slots.size or (was.is_per_directory and not was.slots[at].item.is_running))
+        and place.job.answer is none
+        and (at >= was.slots.size or (was.is_per_directory and not was.slots[at].job.is_running))
     }
   }
 }
@@ -250,7 +250,7 @@ pub spec fn Places.is_no_fresher_than(self, was: Places) -> Bool {
 pub spec fn Places.has_views_of(self, was: Places) -> Bool {
   @slots.size == was.slots.size and every at, place in @slots {
     place.directory == was.slots[at].directory
-      and place.item.viewed_at == was.slots[at].item.viewed_at
+      and place.job.viewed_at == was.slots[at].job.viewed_at
   }
 }
 
@@ -261,17 +261,17 @@ pub spec fn Places.changes_only(self, was: Places, directory: Directory?) -> Boo
 
 pub spec fn Places.is_poked(self, asked: Directory?, now: Uptime) -> Bool {
   every place in @slots {
-    if asked is none or place.serves(asked) { place.item.poked_at is some(time) and time <= now }
+    if asked is none or place.serves(asked) { place.job.poked_at is some(time) and time <= now }
   }
 }
 
 pub spec fn Places.is_ready_in(self, directory: Directory?, now: Uptime) -> Bool {
-  @slots.any(place => place.directory == directory and place.item.is_ready(now))
+  @slots.any(place => place.directory == directory and place.job.is_ready(now))
 }
 
 pub spec fn Places.has_started(self, directory: Directory?, now: Uptime) -> Bool {
   @slots.any(
-    place => place.directory == directory and place.item.is_running and place.item.started_at == now
+    place => place.directory == directory and place.job.is_running and place.job.started_at == now
   )
 }
 
@@ -282,10 +282,10 @@ pub spec fn Places.has_finished(
   ended_at: Uptime,
 ) -> Bool {
   any place in @slots {
-    place.directory == directory and not place.item.is_running and match outcome {
+    place.directory == directory and not place.job.is_running and match outcome {
       :answered(answer) =>
-        place.item.answer == answer and place.item.answered_at is some(time) and time <= ended_at
-      else => place.item.is_old(ended_at) and not place.item.is_left_out(ended_at)
+        place.job.answer == answer and place.job.answered_at is some(time) and time <= ended_at
+      else => place.job.is_old(ended_at) and not place.job.is_left_out(ended_at)
     }
   }
 }

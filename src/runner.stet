@@ -10,7 +10,7 @@ import ./boot_clock { Uptime, uptime }
 import ./config { Source }
 import ./directory { Directory }
 import ./earlier_runs
-import ./item { Outcome }
+import ./job { Outcome }
 import ./lock_files
 import ./own_folder
 import ./run_end

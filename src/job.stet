@@ -1,4 +1,5 @@
-// One item of the line: when its command runs, and whether its answer is old.
+// A job is an item's command in one place: when it runs there, and whether its answer is old. An
+// ordinary item has one job, and a per-directory item has one for each directory.
 import ./answer { Answer }
 import ./boot_clock { Uptime }
 import ./label { Label }
@@ -17,7 +18,7 @@ pub data Pace {
 // How a run ended.
 pub type Outcome = answered(Answer) | failed(Text) | not_started(Text)
 
-pub type Item {
+pub type Job {
   pub readonly pace: Pace,
   pub readonly is_running: Bool = false,
   pub readonly started_at: Uptime = 0s,
@@ -53,7 +54,7 @@ pub type Item {
   claim every method { @pace == old @pace }
 
 // It has the same answer and problem as before, and is still old or running if it was.
-pub spec fn Item.is_no_fresher_than(self, was: Item) -> Bool {
+pub spec fn Job.is_no_fresher_than(self, was: Job) -> Bool {
   @answer == was.answer
     and @problem == was.problem
     and (@is_running or not was.is_running)
@@ -62,30 +63,30 @@ pub spec fn Item.is_no_fresher_than(self, was: Item) -> Bool {
 
 fn no_later_than(time: Uptime, limit: Uptime?) -> Uptime { min(time, limit else time) }
 
-pub fn Item.new(pace: Pace) -> Item {
+pub fn Job.new(pace: Pace) -> Job {
   claim result.pace == pace and result.viewed_at is none and result.answer is none
 
   // It's waiting only for its first view.
   claim not result.is_running and result.due_at == 0s and result.problem is none
 
-  Item { pace }
+  Job { pace }
 }
 
-pub spec fn Item.is_after_view(self, was: Item, now: Uptime) -> Bool {
-  self == Item { ..was, viewed_at: now }
+pub spec fn Job.is_after_view(self, was: Job, now: Uptime) -> Bool {
+  self == Job { ..was, viewed_at: now }
 }
 
-pub fn Item.view(edit self, now: Uptime) {
+pub fn Job.view(edit self, now: Uptime) {
   claim @is_after_view(old self, now)
 
   @viewed_at = now
 }
 
-pub fn Item.is_viewed(self, now: Uptime) -> Bool {
+pub fn Job.is_viewed(self, now: Uptime) -> Bool {
   @viewed_at is some(time) and now <= time + @pace.idle_after
 }
 
-pub fn Item.poke(edit self, now: Uptime) {
+pub fn Job.poke(edit self, now: Uptime) {
   claim @poked_at is some(time) and time <= now
   claim @is_running == old @is_running and @viewed_at == old @viewed_at
 
@@ -94,7 +95,7 @@ pub fn Item.poke(edit self, now: Uptime) {
   @expires_at = min(@expires_at, now)
 }
 
-pub fn Item.is_ready(self, now: Uptime) -> Bool {
+pub fn Job.is_ready(self, now: Uptime) -> Bool {
   claim result
     == (not @is_running
       and now >= @due_at
@@ -105,7 +106,7 @@ pub fn Item.is_ready(self, now: Uptime) -> Bool {
 }
 
 // Returns true if the caller should now run the command, and then call `finish`.
-pub fn Item.start(edit self, now: Uptime) -> Bool {
+pub fn Job.start(edit self, now: Uptime) -> Bool {
   claim result == (old self).is_ready(now)
   claim if result { not old @is_running and @is_running } else { self == old self }
   claim if result { @started_at == now and @due_at == now + @pace.interval }
@@ -119,7 +120,7 @@ pub fn Item.start(edit self, now: Uptime) -> Bool {
   true
 }
 
-pub fn Item.finish(edit self, take outcome: Outcome, ended_at: Uptime) {
+pub fn Job.finish(edit self, take outcome: Outcome, ended_at: Uptime) {
   claim not @is_running and @poked_at == old @poked_at
   claim if old outcome is :answered(answer) {
     @answer == answer
@@ -155,7 +156,7 @@ pub fn Item.finish(edit self, take outcome: Outcome, ended_at: Uptime) {
   }
 }
 
-pub fn Item.is_old(self, now: Uptime) -> Bool {
+pub fn Job.is_old(self, now: Uptime) -> Bool {
   // An answer never passes for fresh after a failure, or once its interval or a poke is overdue.
   claim if @problem is not none { result }
   claim if @answered_at is some(time) and now > time + @pace.interval + @pace.grace { result }
@@ -165,7 +166,7 @@ pub fn Item.is_old(self, now: Uptime) -> Bool {
 }
 
 // It has nothing to say if its answer is blank and fresh, or if no run has ended yet.
-pub spec fn Item.is_left_out(self, now: Uptime) -> Bool {
+pub spec fn Job.is_left_out(self, now: Uptime) -> Bool {
   match @answer {
     some(:text(_)) => false
     some(:blank(_)) => not @is_old(now)
@@ -173,9 +174,9 @@ pub spec fn Item.is_left_out(self, now: Uptime) -> Bool {
   }
 }
 
-// The entry is this item's text, with the mark after each form if it's old and only then. If it has
-// no text, both forms are its name and the mark.
-pub spec fn Item.appears_as(self, entry: Entry, name: Str, now: Uptime, old_mark: Label) -> Bool {
+// The entry is this job's text, with the mark after each form if it's old and only then. If it has
+// no text, both forms are the item's name and the mark.
+pub spec fn Job.appears_as(self, entry: Entry, name: Str, now: Uptime, old_mark: Label) -> Bool {
   match @answer {
     some(:text(said)) if not @is_old(now) => entry == said
     some(:text(said)) => entry.long.chars == said.long.chars + old_mark.chars
@@ -192,12 +193,12 @@ spec fn is_marked(form: Label, mark: Label) -> Bool {
   start >= 0 and form.chars[start..] == mark.chars
 }
 
-// Returns the item as it should appear. If it's old but has no text to mark, its name stands in.
-pub fn Item.entry(self, name: Str, now: Uptime, old_mark: Label) -> Entry? {
+// Returns the entry for the line. If it's old but has no text to mark, the item's name stands in.
+pub fn Job.entry(self, name: Str, now: Uptime, old_mark: Label) -> Entry? {
   claim (result is none) == @is_left_out(now)
   claim if result is some(entry) { @appears_as(entry, name, now, old_mark) }
 
-  // Whatever it last said, a broken or overdue item never looks as if all is well.
+  // Whatever it last said, a broken or overdue job never looks as if all is well.
   claim if @problem is not none or (@answered_at is not none and @is_old(now)) {
     result is some(entry) and is_marked(entry.long, old_mark) and is_marked(entry.short, old_mark)
   }
@@ -220,8 +221,8 @@ fn marked(take entry: Entry, old_mark: Label) -> Entry {
   Entry { long: long.followed_by(old_mark), short: short.followed_by(old_mark), importance }
 }
 
-// Says what the item is doing, for someone who wonders why it's marked or missing.
-pub fn Item.status(self, now: Uptime) -> Text {
+// Says what the job is doing, for someone who wonders why it's marked or missing.
+pub fn Job.status(self, now: Uptime) -> Text {
   activity = if @is_running {
     "running"
   } else if @is_viewed(now) {
