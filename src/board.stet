@@ -4,10 +4,10 @@ import tasks
 import ./boot_clock { Uptime }
 import ./config { Config, Name }
 import ./directory { Directory }
+import ./item { Item }
 import ./job { Outcome }
 import ./label { Label }
 import ./layout { Entry }
-import ./places { Places }
 
 // Woken whenever a view or a poke may have made an item ready to run.
 pub const changed = tasks.Notify.new()
@@ -27,7 +27,7 @@ pub shared port Board = Items {
   finish,
 }
 
-pub type Items { by_name: Map<Text, Places>, old_mark: Label }
+pub type Items { by_name: Map<Text, Item>, old_mark: Label }
   // The mark can be seen, and nothing changes it.
   claim @old_mark.is_visible()
   claim every method except [named] { @old_mark == old @old_mark }
@@ -48,13 +48,13 @@ pub data UnknownItem { name: Name }
 pub fn Items.new(setup: Config) -> Items {
   claim result.old_mark == Label(setup.old_mark)
   claim every source in setup.items {
-    result.by_name.get(source.name) == Places(setup.pace_of(source), source.per_directory)
+    result.by_name.get(source.name) == Item(setup.pace_of(source), source.per_directory)
   }
 
   Items {
     by_name: Map.of(
       setup.items,
-      source => (source.name, Places(setup.pace_of(source), source.per_directory)),
+      source => (source.name, Item(setup.pace_of(source), source.per_directory)),
     ),
     old_mark: Label(setup.old_mark),
   }
@@ -125,9 +125,9 @@ fn Items.view(edit self, names: [Name], directory: Directory?, now: Uptime) -> L
         }
     }
 
-    edit each_item = @named(name)
-    if each_item.entry(name, directory, now, @old_mark) is some(entry) { entries.push(entry) }
-    if each_item.view(directory, now) { forgot.wake_all() }
+    edit item = @named(name)
+    if item.entry(name, directory, now, @old_mark) is some(entry) { entries.push(entry) }
+    if item.view(directory, now) { forgot.wake_all() }
   }
 
   changed.wake_all()
@@ -158,14 +158,14 @@ fn Items.poke(edit self, names: [Name], directory: Directory?, now: Uptime) fail
 
 // Has a line for each item, or for each directory that it remembers. It doesn't count as a view.
 fn Items.status(self, now: Uptime) -> Text {
-  @by_name.map((name, each_item) => each_item.status(name, now)).join("\n")
+  @by_name.map((name, item) => item.status(name, now)).join("\n")
 }
 
 // Each item's name, with each directory that it remembers.
 fn Items.remembered(self) -> List<(Text, Directory)> {
   var pairs = List<(Text, Directory)>()
-  for name, each_item in @by_name {
-    for place in each_item.slots {
+  for name, item in @by_name {
+    for place in item.places {
       if place.directory is some(directory) { pairs.push((name, directory)) }
     }
   }
@@ -175,15 +175,15 @@ fn Items.remembered(self) -> List<(Text, Directory)> {
 
 // These three are for the task that runs one of an item's slots, which may still be empty.
 fn Items.is_ready(self, name: Str, slot: Size, now: Uptime) -> Bool {
-  @named(name).slots.get(slot) is some(place) and place.job.is_ready(now)
+  @named(name).places.get(slot) is some(place) and place.job.is_ready(now)
 }
 
 fn Items.due_at(self, name: Str, slot: Size) -> Uptime {
-  @named(name).slots.get(slot)?.job.due_at else forever
+  @named(name).places.get(slot)?.job.due_at else forever
 }
 
 fn Items.directory_in(self, name: Str, slot: Size) -> Directory? {
-  @named(name).slots.get(slot)?.directory
+  @named(name).places.get(slot)?.directory
 }
 
 fn Items.start(edit self, name: Str, directory: Directory?, now: Uptime) -> Bool {
@@ -219,6 +219,6 @@ fn Items.check_known(self, names: [Name]) {
   if names.first_where(name => not @by_name.has(name)) is some(name) { fail UnknownItem { name } }
 }
 
-fn Items.named(self, name: Str) -> edit Places {
+fn Items.named(self, name: Str) -> edit Item {
   @by_name.get(name) else panic("a name comes from the config, or has been checked")
 }

@@ -8,11 +8,11 @@ import ./board { Board, Items }
 import ./boot_clock { uptime }
 import ./config { Config, Source }
 import ./directory { BadDirectory }
+import ./item
 import ./label { Label }
 import ./layout { Entry, Style }
 import ./lock_files
 import ./own_folder
-import ./places
 import ./protocol { BadRequest, Reply, Request }
 import ./runner
 
@@ -34,7 +34,7 @@ pub fn serve(setup: Config, folder: Path) {
     }
   }
 
-  check_file_limit(setup.items.sum(source => places.slot_count(source.per_directory)))
+  check_file_limit(setup.items.sum(source => item.slot_count(source.per_directory)))
   _lock = own_folder.take_over(folder)
   listener = net.listen_at(own_folder.socket(folder))
   style = Style {
@@ -56,7 +56,7 @@ pub fn serve(setup: Config, folder: Path) {
 
 fn run_slots(source: Source, folder: Path) {
   tasks.each_index(
-    places.slot_count(source.per_directory),
+    item.slot_count(source.per_directory),
     slot => runner.keep_running(source, slot, folder),
   )
 }
