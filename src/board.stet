@@ -47,14 +47,18 @@ pub data UnknownItem { name: Name }
 
 pub fn Items.new(setup: Config) -> Items {
   claim result.old_mark == Label(setup.old_mark)
-  claim every source in setup.items {
-    result.by_name.get(source.name) == Item(setup.pace_of(source), source.per_directory)
+  claim every item_config in setup.items {
+    result.by_name.get(item_config.name)
+      == Item(setup.pace_of(item_config), item_config.per_directory)
   }
 
   Items {
     by_name: Map.of(
       setup.items,
-      source => (source.name, Item(setup.pace_of(source), source.per_directory)),
+      item_config => (
+        item_config.name,
+        Item(setup.pace_of(item_config), item_config.per_directory),
+      ),
     ),
     old_mark: Label(setup.old_mark),
   }

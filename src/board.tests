@@ -1,9 +1,9 @@
-import ./config { Source }
+import ./config { ItemConfig }
 
 // Items a, b and c have each answered with their own name, long ago, and are due again.
 fn three_items() -> Items {
   names: [Name] = ["a", "b", "c"]
-  var items = Items(Config { items: names.map(name => Source { name, command: "true" }) })
+  var items = Items(Config { items: names.map(name => ItemConfig { name, command: "true" }) })
   expect items.view([], none, 0s).is_empty()
   for name in names {
     expect items.start(name, none, 0s)
@@ -40,7 +40,7 @@ test "a request with an unknown name changes nothing" {
 
 test "any name appears as it's written" {
   name: Name = each("a", "0", "_Raid-9", "z".repeat(100))
-  var items = Items(Config { items: [Source { name, command: "false" }] })
+  var items = Items(Config { items: [ItemConfig { name, command: "false" }] })
   expect items.shown([], 0s) == "" and items.start(name, none, 0s)
   items.finish(name, none, :failed("it exited with 1"), 0s)
   expect items.shown([], 0s) == "{name}?"

@@ -32,7 +32,8 @@ pub Period is FromText {
   }
 }
 
-pub data Source is Json {
+// What the config says of one item.
+pub data ItemConfig is Json {
   name: Name,
   command: Command,
   per_directory: Bool = false,
@@ -42,22 +43,22 @@ pub data Source is Json {
 }
 
 pub data Config is Json {
-  items: List<Source>,
+  items: List<ItemConfig>,
   separator: Text = " | ",
   old_mark: Mark = "?",
   more_mark: Mark? = none,
   idle_after: Period = Period { length: 1m },
 } where has_distinct_names(items), "two items have the same name"
 
-fn has_distinct_names(items: [Source]) -> Bool {
-  Set.of(items.map(source => source.name)).size == items.size
+fn has_distinct_names(items: [ItemConfig]) -> Bool {
+  Set.of(items.map(item_config => item_config.name)).size == items.size
 }
 
-pub fn Config.pace_of(self, source: Source) -> Pace {
+pub fn Config.pace_of(self, item_config: ItemConfig) -> Pace {
   Pace {
-    interval: source.interval?.length else forever,
-    timeout: source.timeout.length,
-    grace: source.grace.length,
+    interval: item_config.interval?.length else forever,
+    timeout: item_config.timeout.length,
+    grace: item_config.grace.length,
     idle_after: @idle_after.length,
   }
 }

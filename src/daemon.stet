@@ -6,7 +6,7 @@ import tasks
 import unix
 import ./board { Board, Items }
 import ./boot_clock { uptime }
-import ./config { Config, Source }
+import ./config { Config, ItemConfig }
 import ./directory { BadDirectory }
 import ./item
 import ./label { Label }
@@ -34,7 +34,7 @@ pub fn serve(setup: Config, folder: Path) {
     }
   }
 
-  check_file_limit(setup.items.sum(source => item.slot_count(source.per_directory)))
+  check_file_limit(setup.items.sum(item_config => item.slot_count(item_config.per_directory)))
   _lock = own_folder.take_over(folder)
   listener = net.listen_at(own_folder.socket(folder))
   style = Style {
@@ -54,10 +54,10 @@ pub fn serve(setup: Config, folder: Path) {
   }
 }
 
-fn run_slots(source: Source, folder: Path) {
+fn run_slots(item_config: ItemConfig, folder: Path) {
   tasks.each_index(
-    item.slot_count(source.per_directory),
-    slot => runner.keep_running(source, slot, folder),
+    item.slot_count(item_config.per_directory),
+    slot => runner.keep_running(item_config, slot, folder),
   )
 }
 

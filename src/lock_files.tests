@@ -2,12 +2,12 @@ import clock { FakeRandom }
 import system { Disks, FakeDisk }
 import unix { FakeProcess }
 import ./board { Items }
-import ./config { Config, Source }
+import ./config { Config, ItemConfig }
 
 with Fs, Disk, Disks, FileInfo, FileControl = FakeDisk.new(),
   Process, ProcessControl = FakeProcess.new(),
   Random = FakeRandom.new(),
-  Board = Items(Config { items: [Source { name: "git", command: "git", per_directory: true }] })
+  Board = Items(Config { items: [ItemConfig { name: "git", command: "git", per_directory: true }] })
 
 fn leave_file(item: Str, directory: Directory?) -> io.File {
   io.make_folders(own_folder.lock_folder("w"))

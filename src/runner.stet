@@ -7,7 +7,7 @@ import unix
 import ./answer
 import ./board { Board }
 import ./boot_clock { Uptime, uptime }
-import ./config { Source }
+import ./config { ItemConfig }
 import ./directory { Directory }
 import ./earlier_runs
 import ./job { Outcome }
@@ -35,20 +35,20 @@ const launcher = """
 data Run { outcome: Outcome, ended_at: Uptime }
 
 // Runs the command for whichever directory has this slot. Returns when the task is canceled.
-pub fn keep_running(source: Source, slot: Size, folder: Path) {
-  claim before exec.start(_, _) { last Board.start(name: source.name) returned true }
+pub fn keep_running(item_config: ItemConfig, slot: Size, folder: Path) {
+  claim before exec.start(_, _) { last Board.start(name: item_config.name) returned true }
 
   // Each clearance is for one run, in the directory that was cleared, and the board hears how and
   // when it ended there.
   claim before run_once(given, directory, given_folder) {
-    given == source
-      and last Board.start(source.name, directory, _) returned true
+    given == item_config
+      and last Board.start(item_config.name, directory, _) returned true
       and given_folder == folder
       and Board.start.calls.count(call => call.result == true) == run_once.calls.size + 1
   }
 
   claim before Board.finish(name, directory, outcome, ended_at) {
-    name == source.name
+    name == item_config.name
       and last run_once(_, directory, _) returned run
       and run == Run { outcome, ended_at }
   }
@@ -58,7 +58,7 @@ pub fn keep_running(source: Source, slot: Size, folder: Path) {
   // The board is told the time as it was last read.
   claim before Board.start(_, _, now) { last uptime returned now }
 
-  name = source.name
+  name = item_config.name
   while not tasks.is_canceled() {
     // An item that's already due is only waiting for a viewer.
     due_in = Board.due_at(name, slot) - uptime()
@@ -66,25 +66,25 @@ pub fn keep_running(source: Source, slot: Size, folder: Path) {
     is_ready = board.changed.wait_until(timeout, () => Board.is_ready(name, slot, uptime()))
     directory = Board.directory_in(name, slot)
     if is_ready and Board.start(name, directory, uptime()) {
-      run = run_once(source, directory, folder)
+      run = run_once(item_config, directory, folder)
       Board.finish(name, directory, run.outcome, run.ended_at)
     }
   }
 }
 
 // The directory is an argument of its own, so no part of its name is read as code.
-fn shell_arguments(source: Source, directory: Directory?) -> List<Text> {
+fn shell_arguments(item_config: ItemConfig, directory: Directory?) -> List<Text> {
   claim result.size == if directory is none { 4 } else { 5 }
-  claim result[0] == "-c" and result[1] == launcher and result[3] == source.command
+  claim result[0] == "-c" and result[1] == launcher and result[3] == item_config.command
   claim if directory is some(entered) { result[4] == system.escaped_name(entered.path) }
 
-  var arguments: List<Text> = ["-c", launcher, "sh", source.command]
+  var arguments: List<Text> = ["-c", launcher, "sh", item_config.command]
   if directory is some(entered) { arguments.push(system.decode_file_name(entered.path)) }
   arguments
 }
 
 // Runs the command, unless an earlier run of it is still alive in this directory.
-fn run_once(source: Source, directory: Directory?, folder: Path) -> Run {
+fn run_once(item_config: ItemConfig, directory: Directory?, folder: Path) -> Run {
   claim before exec.start(_, _) {
     any earlier_runs.acquire(_, _) returned file {
       last earlier_runs.has_survivors(file) returned false
@@ -95,15 +95,15 @@ fn run_once(source: Source, directory: Directory?, folder: Path) -> Run {
 
   // The shell gets a fixed script, the config's command and the directory, and nothing else.
   claim before exec.run(command, _, _, _, _, _) {
-    command == exec.any_program("/bin/sh", shell_arguments(source, directory))
+    command == exec.any_program("/bin/sh", shell_arguments(item_config, directory))
   }
 
   // The run inherits its own file, which was locked, and has the config's time limit.
   claim before exec.run(_, options, timeout, _, _, _) {
-    timeout == source.timeout.length
+    timeout == item_config.timeout.length
       and options.group is :tree(_)
       and any earlier_runs.acquire(path, _) returned file {
-        path == own_folder.lock_file(folder, lock_files.name_of(source.name, directory))
+        path == own_folder.lock_file(folder, lock_files.name_of(item_config.name, directory))
           and any Exec.from_file(handle, _) returned :ok(lock) {
             handle == file.handle and options.extra_fds == [lock.id()]
           }
@@ -119,14 +119,14 @@ fn run_once(source: Source, directory: Directory?, folder: Path) -> Run {
   // Its end is one of the times that were read from the clock.
   claim any uptime returned time { time == result.ended_at }
 
-  name = lock_files.name_of(source.name, directory)
+  name = lock_files.name_of(item_config.name, directory)
   file = earlier_runs.lock_for_new_run(folder, name) catch e { return not_started("{e}") }
   lock = match Exec.from_file(file.handle, 0) {
     :ok(descriptor) => descriptor
     :failed(cause) => return not_started("its lock can't be passed on: {cause}")
   }
 
-  (result, ended_at) = run_end.watch(() => run_shell(source, directory, lock))
+  (result, ended_at) = run_end.watch(() => run_shell(item_config, directory, lock))
 
   // If this fails, so be it: the next run looks again.
   as_cleanup(() => earlier_runs.clear_note_unless_alive(file)) catch _ {}
@@ -134,7 +134,7 @@ fn run_once(source: Source, directory: Directory?, folder: Path) -> Run {
   Run { outcome: outcome_of(result), ended_at }
 }
 
-fn run_shell(source: Source, directory: Directory?, lock: net.Conn) -> exec.RunResult {
+fn run_shell(item_config: ItemConfig, directory: Directory?, lock: net.Conn) -> exec.RunResult {
   // In a tree, whatever the command starts is waited for and then killed, even in a session of its
   // own. `read_after` is for a process outside the tree, to which it has handed its output.
   options = exec.Start {
@@ -144,9 +144,9 @@ fn run_shell(source: Source, directory: Directory?, lock: net.Conn) -> exec.RunR
   }
 
   exec.run(
-    exec.any_program("/bin/sh", shell_arguments(source, directory)),
+    exec.any_program("/bin/sh", shell_arguments(item_config, directory)),
     options,
-    timeout: source.timeout.length,
+    timeout: item_config.timeout.length,
     max_output_bytes: max_output_bytes,
     stop: exec.StopOptions { grace: stop_grace, read_after: leftover_time },
   ) catch e {

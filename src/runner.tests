@@ -7,7 +7,7 @@ import unix { FakeProcess }
 import ./board { Items }
 import ./config { Config, Period }
 
-const clock_source = Source { name: "clock", command: "date", interval: Period { length: 5s } }
+const clock_config = ItemConfig { name: "clock", command: "date", interval: Period { length: 5s } }
 const still_alive = "an earlier run is still alive"
 
 with Fs, Disk, Disks, FileInfo, FileControl = FakeDisk.new(),
@@ -15,14 +15,14 @@ with Fs, Disk, Disks, FileInfo, FileControl = FakeDisk.new(),
   Net = FakeStreams.new(),
   Process, ProcessControl = FakeProcess.new(),
   Random = FakeRandom.new(),
-  Board = Items(Config { items: [clock_source] })
+  Board = Items(Config { items: [clock_config] })
 
 fn make_lock_folder() { io.make_folders(own_folder.lock_folder("w")) }
 
 fn outcome_with(script: Script, directory: Directory? = none) -> Outcome {
   make_lock_folder()
   Exec.register("/bin/sh", script)
-  run_once(clock_source, directory, "w").outcome
+  run_once(clock_config, directory, "w").outcome
 }
 
 test "a command's answer is read if it succeeds" {
@@ -77,14 +77,14 @@ test "a run that's alive in one directory holds back only that item, in that dir
   Exec.register("/bin/sh", Script {})
   make_lock_folder()
   _lock = io.lock(own_folder.lock_file("w", lock_files.name_of("clock", Directory("/w/a"))))
-  other_source = Source { name: "other", command: "date" }
-  for (source, directory, may_run) in [
-    (clock_source, some(Directory("/w//a/")), false),
-    (clock_source, some(Directory("/w/b")), true),
-    (clock_source, some(Directory("/" + "a".repeat(4094))), true),
-    (other_source, some(Directory("/w/a")), true),
+  other_config = ItemConfig { name: "other", command: "date" }
+  for (item_config, directory, may_run) in [
+    (clock_config, some(Directory("/w//a/")), false),
+    (clock_config, some(Directory("/w/b")), true),
+    (clock_config, some(Directory("/" + "a".repeat(4094))), true),
+    (other_config, some(Directory("/w/a")), true),
   ] {
-    outcome = run_once(source, directory, "w").outcome
+    outcome = run_once(item_config, directory, "w").outcome
     expect outcome == if may_run { :answered(:blank(0)) } else { :not_started(still_alive) }
   }
 }
@@ -103,7 +103,7 @@ test "a command runs at its interval from a view until the view lapses" {
       _ = tasks.sleep(1h)
       expect Exec.calls.size == 13
     },
-    () => keep_running(clock_source, 0, "w"),
+    () => keep_running(clock_config, 0, "w"),
   )
 }
 
@@ -112,7 +112,7 @@ fn while_running(scene: concurrent fn()) {
   sim.set_max_delay(0ms)
   make_lock_folder()
   Exec.register("/bin/sh", Script { steps: [:sleep(1s), :stdout("14:05\n")] })
-  tasks.cancel_when(scene, () => keep_running(clock_source, 0, "w"))
+  tasks.cancel_when(scene, () => keep_running(clock_config, 0, "w"))
 }
 
 fn shown() -> Text {
