@@ -8,9 +8,11 @@ pub data Entry { long: Label, short: Label, importance: Int }
 pub data Style { separator: Label, more_mark: Label? }
 
 type Form = hidden | short | long
-data Slot { entry: Entry, form: Form }
 
-fn Slot.columns(self) -> Size {
+// An entry, and the form that was chosen for it.
+data Choice { entry: Entry, form: Form }
+
+fn Choice.columns(self) -> Size {
   match @form {
     :hidden => 0
     :short => @entry.short.columns
@@ -20,25 +22,25 @@ fn Slot.columns(self) -> Size {
 
 // Each entry that's shown pays for one separator, of `gap` columns. The first one doesn't need its
 // own, so a line can afford `width + gap`.
-spec fn cost(slot: Slot, gap: Int) -> Int {
-  if slot.form is :hidden { 0 } else { slot.columns() + gap }
+spec fn cost(choice: Choice, gap: Int) -> Int {
+  if choice.form is :hidden { 0 } else { choice.columns() + gap }
 }
 
-spec fn total_cost(slots: [Slot], gap: Int) -> Int { slots.sum(slot => cost(slot, gap)) }
+spec fn total_cost(choices: [Choice], gap: Int) -> Int { choices.sum(choice => cost(choice, gap)) }
 
 // What it would cost to show every entry in its short form.
 spec fn least_cost(entries: [Entry], gap: Int) -> Int {
   entries.sum(entry => entry.short.columns + gap)
 }
 
-spec fn hidden_cost(slots: [Slot], gap: Int) -> Int {
-  slots.sum(slot => if slot.form is :hidden { slot.entry.short.columns + gap } else { 0 })
+spec fn hidden_cost(choices: [Choice], gap: Int) -> Int {
+  choices.sum(choice => if choice.form is :hidden { choice.entry.short.columns + gap } else { 0 })
 }
 
-spec fn hidden_count(slots: [Slot]) -> Int { slots.count(slot => slot.form is :hidden) }
+spec fn hidden_count(choices: [Choice]) -> Int { choices.count(choice => choice.form is :hidden) }
 
-proof fn nothing_hidden_costs_nothing(slots: [Slot], gap: Int) {
-  claim if hidden_count(slots) == 0 { hidden_cost(slots, gap) == 0 }
+proof fn nothing_hidden_costs_nothing(choices: [Choice], gap: Int) {
+  claim if hidden_count(choices) == 0 { hidden_cost(choices, gap) == 0 }
 }
 
 // The count pays for a separator too. With no mark there's no count.
@@ -48,8 +50,8 @@ spec fn count_cost(mark: Label?, hidden: Int, gap: Int) -> Int {
 
 // A more important entry is never hidden while a less important one that takes as much room is
 // shown.
-spec fn respects_importance(slots: [Slot]) -> Bool {
-  every hidden in slots, shown in slots {
+spec fn respects_importance(choices: [Choice]) -> Bool {
+  every hidden in choices, shown in choices {
     if hidden.form is :hidden
         and shown.form is not :hidden
         and hidden.entry.importance > shown.entry.importance {
@@ -60,18 +62,18 @@ spec fn respects_importance(slots: [Slot]) -> Bool {
 
 // Nothing is hidden or shortened while there's room for more of it, beside the count that the line
 // would then have.
-spec fn wastes_no_room(slots: [Slot], mark: Label?, width: Int, gap: Int) -> Bool {
-  hidden = hidden_count(slots)
-  every slot in slots {
-    match slot.form {
-      :hidden => total_cost(slots, gap)
+spec fn wastes_no_room(choices: [Choice], mark: Label?, width: Int, gap: Int) -> Bool {
+  hidden = hidden_count(choices)
+  every choice in choices {
+    match choice.form {
+      :hidden => total_cost(choices, gap)
           + count_cost(mark, hidden - 1, gap)
-          + slot.entry.short.columns
+          + choice.entry.short.columns
         > width
-      :short => total_cost(slots, gap)
+      :short => total_cost(choices, gap)
           + count_cost(mark, hidden, gap)
-          - slot.entry.short.columns
-          + slot.entry.long.columns
+          - choice.entry.short.columns
+          + choice.entry.long.columns
         > width + gap
       :long => true
     }
@@ -80,10 +82,16 @@ spec fn wastes_no_room(slots: [Slot], mark: Label?, width: Int, gap: Int) -> Boo
 
 // Even in its short form, this entry wouldn't fit in the spare room and what showing it would take
 // off the count, nor in the spare room and the place of any one less important entry.
-spec fn is_crowded_out(entry: Entry, slots: [Slot], mark: Label?, spare: Int, gap: Int) -> Bool {
-  hidden = hidden_count(slots)
+spec fn is_crowded_out(
+  entry: Entry,
+  choices: [Choice],
+  mark: Label?,
+  spare: Int,
+  gap: Int,
+) -> Bool {
+  hidden = hidden_count(choices)
   saved = count_cost(mark, hidden, gap) - count_cost(mark, hidden - 1, gap)
-  entry.short.columns + gap > spare + saved and every other in slots {
+  entry.short.columns + gap > spare + saved and every other in choices {
     if other.entry.importance < entry.importance {
       entry.short.columns + gap > spare + cost(other, gap)
     }
@@ -113,7 +121,7 @@ fn room_for_count(mark: Label?, hidden: Size, gap: Size) -> Int {
 
 // Shows every short form that fits, and only then spends what's left on long forms. Both passes go
 // from the most important entry down. With a mark, they leave room for the count.
-fn choose_forms(entries: [Entry], mark: Label?, width: Size, gap: Size) -> List<Slot> {
+fn choose_forms(entries: [Entry], mark: Label?, width: Size, gap: Size) -> List<Choice> {
   proved require count_cost(mark, entries.size, gap) <= width + gap
   claim result.size == entries.size
   claim every at in 0..entries.size { result[at].entry == entries[at] }
@@ -124,25 +132,25 @@ fn choose_forms(entries: [Entry], mark: Label?, width: Size, gap: Size) -> List<
   claim if mark is none and least_cost(entries, gap) <= width + gap { hidden_count(result) == 0 }
 
   order = rank(entries)
-  var slots = entries.map(entry => Slot { entry, form: :hidden }), hidden = entries.size
+  var choices = entries.map(entry => Choice { entry, form: :hidden }), hidden = entries.size
   var spare = width + gap - room_for_count(mark, hidden, gap)
   for done, at in order {
-    invariant slots.size == entries.size
-      and every i in 0..slots.size { slots[i].entry == entries[i] }
-    invariant hidden == hidden_count(slots)
+    invariant choices.size == entries.size
+      and every i in 0..choices.size { choices[i].entry == entries[i] }
+    invariant hidden == hidden_count(choices)
     invariant spare >= 0
-      and spare + total_cost(slots, gap) + count_cost(mark, hidden, gap) == width + gap
-    invariant total_cost(slots, gap) + hidden_cost(slots, gap) == least_cost(entries, gap)
+      and spare + total_cost(choices, gap) + count_cost(mark, hidden, gap) == width + gap
+    invariant total_cost(choices, gap) + hidden_cost(choices, gap) == least_cost(entries, gap)
     invariant if mark is none and least_cost(entries, gap) <= width + gap {
       hidden == entries.size - done
     }
 
-    invariant every i in 0..slots.size {
-      if slots[i].form is not :hidden { order[..done].has(i) }
+    invariant every i in 0..choices.size {
+      if choices[i].form is not :hidden { order[..done].has(i) }
     }
 
     invariant every i in order[..done] {
-      if slots[i].form is :hidden { is_crowded_out(entries[i], slots, mark, spare, gap) }
+      if choices[i].form is :hidden { is_crowded_out(entries[i], choices, mark, spare, gap) }
     }
 
     // Showing one more may take a digit off the count.
@@ -151,73 +159,73 @@ fn choose_forms(entries: [Entry], mark: Label?, width: Size, gap: Size) -> List<
     saved = room_for_count(mark, hidden, gap) - room_for_count(mark, hidden - 1, gap)
     needed = entries[at].short.columns + gap - saved
     if needed <= spare {
-      slots[at].form = :short
+      choices[at].form = :short
       hidden -= 1
       spare -= needed
     }
   }
 
   prove if hidden == 0 { least_cost(entries, gap) <= width + gap } by {
-    nothing_hidden_costs_nothing(slots, gap)
+    nothing_hidden_costs_nothing(choices, gap)
   }
 
   for done, at in order {
-    invariant hidden == hidden_count(slots)
+    invariant hidden == hidden_count(choices)
     invariant spare >= 0
-      and spare + total_cost(slots, gap) + count_cost(mark, hidden, gap) == width + gap
-    invariant every i in 0..slots.size {
-      if slots[i].form is :hidden { is_crowded_out(entries[i], slots, mark, spare, gap) }
+      and spare + total_cost(choices, gap) + count_cost(mark, hidden, gap) == width + gap
+    invariant every i in 0..choices.size {
+      if choices[i].form is :hidden { is_crowded_out(entries[i], choices, mark, spare, gap) }
     }
 
     invariant every i in order[..done] {
-      if slots[i].form is :short { entries[i].long.columns - entries[i].short.columns > spare }
+      if choices[i].form is :short { entries[i].long.columns - entries[i].short.columns > spare }
     }
 
     needed = entries[at].long.columns - entries[at].short.columns
-    if slots[at].form is :short and needed <= spare {
-      slots[at].form = :long
+    if choices[at].form is :short and needed <= spare {
+      choices[at].form = :long
       spare -= needed
     }
   }
 
-  slots
+  choices
 }
 
 // The whole of each chosen form, in order, with a separator before each.
-spec fn spelled(slots: [Slot], separator: [Char]) -> [Char] {
-  slots.flat_map(slot => match slot.form {
+spec fn spelled(choices: [Choice], separator: [Char]) -> [Char] {
+  choices.flat_map(choice => match choice.form {
     :hidden => []
-    :short => separator + slot.entry.short.chars
-    :long => separator + slot.entry.long.chars
+    :short => separator + choice.entry.short.chars
+    :long => separator + choice.entry.long.chars
   })
 }
 
 // The line has the chosen forms, with a separator between each two, and nothing else.
-spec fn spells_out(line: Label, slots: [Slot], separator: Label) -> Bool {
-  if slots.all(slot => slot.form is :hidden) {
+spec fn spells_out(line: Label, choices: [Choice], separator: Label) -> Bool {
+  if choices.all(choice => choice.form is :hidden) {
     line.chars.is_empty()
   } else {
-    separator.chars + line.chars == spelled(slots, separator.chars)
-      and separator.columns + line.columns == total_cost(slots, separator.columns)
+    separator.chars + line.chars == spelled(choices, separator.chars)
+      and separator.columns + line.columns == total_cost(choices, separator.columns)
   }
 }
 
-fn join(slots: [Slot], separator: Label) -> Label {
-  claim spells_out(result, slots, separator)
+fn join(choices: [Choice], separator: Label) -> Label {
+  claim spells_out(result, choices, separator)
 
   var line = Label.empty(), is_first = true
-  for at, slot in slots {
-    // The line is empty until a slot is shown, and from then on lacks only its first separator.
-    invariant is_first == slots[..at].all(done => done.form is :hidden)
+  for at, choice in choices {
+    // The line is empty until an entry is shown, and from then on lacks only its first separator.
+    invariant is_first == choices[..at].all(done => done.form is :hidden)
     invariant if is_first { line.chars.is_empty() and line.columns == 0 }
-    invariant spelled(slots[..at], separator.chars)
+    invariant spelled(choices[..at], separator.chars)
       == if is_first { [] } else { separator.chars + line.chars }
-    invariant total_cost(slots[..at], separator.columns)
+    invariant total_cost(choices[..at], separator.columns)
       == if is_first { 0 } else { separator.columns + line.columns }
 
-    if slot.form is :hidden { continue }
+    if choice.form is :hidden { continue }
     if not is_first { line.add(separator) }
-    line.add(if slot.form is :long { slot.entry.long } else { slot.entry.short })
+    line.add(if choice.form is :long { choice.entry.long } else { choice.entry.short })
     is_first = false
   }
 
@@ -226,12 +234,17 @@ fn join(slots: [Slot], separator: Label) -> Label {
 
 // The line has the chosen forms, then the mark and how many are hidden, with a separator between
 // each two, and nothing else.
-spec fn spells_out_with_count(line: Label, slots: [Slot], separator: Label, mark: Label) -> Bool {
+spec fn spells_out_with_count(
+  line: Label,
+  choices: [Choice],
+  separator: Label,
+  mark: Label,
+) -> Bool {
   separator.chars + line.chars
-    == spelled(slots, separator.chars)
+    == spelled(choices, separator.chars)
       + separator.chars
       + mark.chars
-      + label.digits_of(hidden_count(slots))
+      + label.digits_of(hidden_count(choices))
 }
 
 spec fn ends_with_count(line: Label, mark: Label, hidden: Int) -> Bool {
@@ -240,49 +253,49 @@ spec fn ends_with_count(line: Label, mark: Label, hidden: Int) -> Bool {
   start >= 0 and line.chars[start..] == count
 }
 
-fn join_with_count(slots: [Slot], separator: Label, mark: Label) -> Label {
-  claim spells_out_with_count(result, slots, separator, mark)
-  claim ends_with_count(result, mark, hidden_count(slots))
+fn join_with_count(choices: [Choice], separator: Label, mark: Label) -> Label {
+  claim spells_out_with_count(result, choices, separator, mark)
+  claim ends_with_count(result, mark, hidden_count(choices))
   claim separator.columns + result.columns
-    == total_cost(slots, separator.columns)
-      + count_cost(mark, hidden_count(slots), separator.columns)
+    == total_cost(choices, separator.columns)
+      + count_cost(mark, hidden_count(choices), separator.columns)
 
-  hidden = slots.count(slot => slot.form is :hidden)
-  var line = join(slots, separator)
-  if hidden < slots.size { line.add(separator) }
+  hidden = choices.count(choice => choice.form is :hidden)
+  var line = join(choices, separator)
+  if hidden < choices.size { line.add(separator) }
   line.add(mark)
   line.add(Label.of_number(hidden))
   line
 }
 
-// If the slots hide anything and there's a mark, the line counts them, unless the count alone would
-// be too wide. It has no count if every short form would fit without one.
+// If the choices hide anything and there's a mark, the line counts them, unless the count alone
+// would be too wide. It has no count if every short form would fit without one.
 spec fn is_full_line(
   line: Label,
-  slots: [Slot],
+  choices: [Choice],
   entries: [Entry],
   style: Style,
   width: Int,
 ) -> Bool {
   gap = style.separator.columns
   if style.more_mark is some(mark)
-      and hidden_count(slots) > 0
+      and hidden_count(choices) > 0
       and mark.columns + decimal(entries.size).size <= width {
     least_cost(entries, gap) > width + gap
-      and wastes_no_room(slots, mark, width, gap)
-      and spells_out_with_count(line, slots, style.separator, mark)
+      and wastes_no_room(choices, mark, width, gap)
+      and spells_out_with_count(line, choices, style.separator, mark)
   } else {
-    wastes_no_room(slots, none, width, gap) and spells_out(line, slots, style.separator)
+    wastes_no_room(choices, none, width, gap) and spells_out(line, choices, style.separator)
   }
 }
 
 // All that's promised of a line: it fits, and it spells out a fair choice of these entries' forms.
 pub spec fn is_fair_line(line: Label, entries: [Entry], style: Style, width: Int) -> Bool {
-  line.columns <= width and any slots: List<Slot> {
-    slots.size == entries.size
-      and every at in 0..entries.size { slots[at].entry == entries[at] }
-      and respects_importance(slots)
-      and is_full_line(line, slots, entries, style, width)
+  line.columns <= width and any choices: List<Choice> {
+    choices.size == entries.size
+      and every at in 0..entries.size { choices[at].entry == entries[at] }
+      and respects_importance(choices)
+      and is_full_line(line, choices, entries, style, width)
   }
 }
 
