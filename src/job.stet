@@ -110,7 +110,6 @@ pub fn Job.start(edit self, now: Uptime) -> Bool {
   claim result == (old self).is_ready(now)
   claim if result { not old @is_running and @is_running } else { self == old self }
   claim if result { @started_at == now and @due_at == now + @pace.interval }
-  claim if result { @viewed_at is some(time) and now <= time + @pace.idle_after }
 
   if not @is_ready(now) { return false }
   @is_running = true
