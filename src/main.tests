@@ -1,4 +1,4 @@
-// These tests run the real main on a simulated machine. test/run.sh uses real processes.
+// These tests run the real main on a simulated machine. The scripts in test/ use real processes.
 import exec { Script }
 import file_details
 import net
@@ -11,66 +11,12 @@ import server/scenarios {
   write_file,
 }
 import ./lock_files
+import ./scenes/helpers {
+  answers, branch_is, hangs, line, poke, prints, runs_as, runs_of, send, status, warm_up,
+  with_config, with_daemon,
+}
 
 with scenarios
-
-const two_items = """
-  \{"items": [
-    \{"name": "clock", "command": "date", "interval": "5s"},
-    \{"name": "volume", "command": "mixer"}
-  ]}
-  """
-
-fn answers(command: Str, output: Str) {
-  Exec.register("/bin/sh", Script { steps: [:stdout(output)] }, [command])
-}
-
-fn with_daemon(scene: fn(HostProcess)) { with_config(two_items, scene) }
-
-fn with_config(setup: Str, scene: fn(HostProcess)) {
-  scenarios.run(
-    main,
-    autostart: false,
-    settings: ["XDG_RUNTIME_DIR=/run/me", "XDG_CONFIG_HOME=/config"],
-    files: [("/config/statusline/config.json", setup), ("bad.json", `{"item": []}`)],
-    () => {
-      answers("date", "Wed 14:05\n14:05\n5\n")
-      answers("mixer", "volume 40%\n40%\n1\n")
-      server = start_command("serve")
-      wait(1s)
-      scene(server)
-    },
-  )
-}
-
-fn line(arguments: Str) -> Text {
-  result = run_command("line {arguments}")
-  expect result.exit_code == 0 and result.stderr == ""
-  result.stdout.strip_suffix("\n") else panic("a line ends with a newline")
-}
-
-// Views every item, and gives the commands time to answer.
-fn warm_up() {
-  _ = line("80")
-  wait(1s)
-}
-
-fn runs_of(command: Str) -> Int { Exec.calls.count(words => words.has(command)) }
-
-fn send(request: Str) -> Text {
-  main_host()
-    .run_function(
-      () => {
-        connection = net.connect_at("/run/me/statusline/socket")
-        connection.add(request)
-        var reply = List<u8>()
-        while connection.next() is some(chunk) { reply.extend(chunk) }
-        reply.utf8_lossy()
-      } catch e {
-        "{e}"
-      }
-    )
-}
 
 test "the daemon answers on its socket" {
   with_daemon(_ => {
@@ -115,7 +61,7 @@ test "a poke runs a command again" {
     answers("mixer", "muted\n")
     wait(20s)
     expect line("80 volume") == "volume 40%"
-    expect run_command("poke volume") == CommandResult {}
+    poke("volume")
     wait(1s)
     expect line("80 volume") == "muted"
   })
@@ -124,8 +70,8 @@ test "a poke runs a command again" {
 test "a hung command delays no reply, isn't started again, and has its answer marked" {
   with_daemon(_ => {
     warm_up()
-    Exec.register("/bin/sh", Script { steps: [:sleep(24h)], ignores_signals: true }, ["mixer"])
-    _ = tasks.map_index(3, _ => run_command("poke volume"))
+    runs_as("mixer", hangs(ignores_signals: true))
+    _ = tasks.map_index(3, _ => poke("volume"))
     wait(3s)
     runs_before = runs_of("mixer")
     expect runs_before == 2
@@ -133,7 +79,7 @@ test "a hung command delays no reply, isn't started again, and has its answer ma
     start = Clock.monotonic()
     (lines, _) = tasks.all(
       () => tasks.map_index(3, _ => line("80")),
-      () => tasks.map_index(3, _ => run_command("poke volume")),
+      () => tasks.map_index(3, _ => poke("volume")),
     )
     expect Clock.monotonic() - start < 500ms
     expect lines.all(text => text == "Wed 14:05 | volume 40%?")
@@ -166,7 +112,7 @@ test "commands stop when nobody views them, and start again when someone does" {
 test "a run goes on after its viewers have left" {
   setup = `{"idle_after": "500ms", "items": [{"name": "slow", "command": "sleep 2; echo done"}]}`
   with_config(setup, _ => {
-    Exec.register("/bin/sh", Script { steps: [:sleep(2s), :stdout("done\n")] })
+    runs_as("sleep 2; echo done", Script { steps: [:sleep(2s), :stdout("done\n")] })
     _ = line("80")
     wait(3s)
     expect status() == "slow: not viewed, fresh\n"
@@ -194,7 +140,7 @@ test "an item that's hidden for lack of room is still viewed" {
 test "two items with the same command run at once" {
   setup = `{"items": [{"name": "a", "command": "greet"}, {"name": "b", "command": "greet"}]}`
   with_config(setup, _ => {
-    Exec.register("/bin/sh", Script { steps: [:sleep(1s), :stdout("hi\n")] })
+    runs_as("greet", Script { steps: [:sleep(1s), :stdout("hi\n")] })
     _ = line("80")
     wait(500ms)
     expect status() == "a: running, no answer yet\nb: running, no answer yet\n"
@@ -210,7 +156,7 @@ test "the config is read only at the start" {
     warm_up()
     edited = `{"items": [{"name": "a", "command": "echo two"}, {"name": "b", "command": "date"}]}`
     write_file("/config/statusline/config.json", edited)
-    expect run_command("poke a") == CommandResult {}
+    poke("a")
     wait(1s)
     expect line("80") == "one" and runs_of("echo one") == 2
     expect run_command("line 80 b")
@@ -247,24 +193,20 @@ test "a client reports what went wrong" {
 
 test "status says what each item is doing, and isn't a view" {
   with_daemon(_ => {
-    expect run_command("status").stdout
-      == "clock: not viewed, no answer yet\nvolume: not viewed, no answer yet\n"
+    expect status() == "clock: not viewed, no answer yet\nvolume: not viewed, no answer yet\n"
     expect Exec.calls.is_empty()
 
-    Exec.register("/bin/sh", Script { steps: [:sleep(3s), :stderr("no card\n")], code: 1 }, [
-      "mixer",
-    ])
+    runs_as("mixer", Script { steps: [:sleep(3s), :stderr("no card\n")], code: 1 })
     warm_up()
-    expect run_command("status").stdout == "clock: waiting, fresh\nvolume: running, no answer yet\n"
+    expect status() == "clock: waiting, fresh\nvolume: running, no answer yet\n"
     wait(2m)
-    expect run_command("status").stdout
+    expect status()
       == "clock: not viewed, old\nvolume: not viewed, failed: it exited with 1: no card\n"
 
     answers("mixer", "")
-    _ = run_command("poke volume")
+    poke("volume")
     warm_up()
-    expect run_command("status").stdout
-      == "clock: waiting, fresh\nvolume: waiting, nothing to show\n"
+    expect status() == "clock: waiting, fresh\nvolume: waiting, nothing to show\n"
   })
 }
 
@@ -281,8 +223,8 @@ test "the line has the config's separator and old mark, and makes room for them"
     warm_up()
     expect line("80") == "Wed 14:05 〜 volume 40%"
 
-    Exec.register("/bin/sh", Script { code: 1 }, ["mixer"])
-    _ = run_command("poke volume")
+    runs_as("mixer", Script { code: 1 })
+    poke("volume")
     wait(1s)
     expect line("28") == "Wed 14:05 〜 volume 40%(old)"
     expect line("27") == "Wed 14:05 〜 40%(old)"
@@ -294,16 +236,16 @@ test "the line has the config's separator and old mark, and makes room for them"
 test "a command runs at the config's pace" {
   with_config(every_setting, _ => {
     warm_up()
-    Exec.register("/bin/sh", Script { steps: [:sleep(24h)] }, ["mixer"])
-    _ = run_command("poke volume")
+    runs_as("mixer", hangs())
+    poke("volume")
     wait(3s)
     expect line("80 volume") == "volume 40%"
     wait(2s)
     expect line("80 volume") == "volume 40%(old)"
     wait(14s)
-    expect run_command("status").stdout.contains("volume: running")
+    expect status().contains("volume: running")
     wait(2s)
-    expect run_command("status").stdout.contains("volume: waiting, failed: it timed out")
+    expect status().contains("volume: waiting, failed: it timed out")
 
     // The clock was only viewed at the start, so it ran after 0, 7, 14, 21 and 28 s.
     wait(2m)
@@ -379,8 +321,8 @@ test "a printed line keeps the spec's rules, whatever two commands print" (
     answers("mixer", "R{right.map(piece => piece.printed).join("")}")
     warm_up()
     if right_fails {
-      Exec.register("/bin/sh", Script { steps: [:stdout("wrong")], code: 1 }, ["mixer"])
-      _ = run_command("poke volume")
+      runs_as("mixer", Script { steps: [:stdout("wrong")], code: 1 })
+      poke("volume")
       wait(1s)
     }
 
@@ -437,7 +379,7 @@ test "without the XDG variables, the config and the socket are under the home fo
 
 test "a client doesn't wait while a stopping daemon kills a hung command" {
   with_daemon(server => {
-    Exec.register("/bin/sh", Script { steps: [:sleep(24h)], ignores_signals: true }, ["mixer"])
+    runs_as("mixer", hangs(ignores_signals: true))
     warm_up()
     server.signal(:term)
     wait(100ms)
@@ -455,7 +397,7 @@ test "a client never waits, at any point in a hung command's life or the daemon'
   is_stopping: Bool,
 ) {
   with_daemon(server => {
-    Exec.register("/bin/sh", Script { steps: [:sleep(24h)], ignores_signals: true }, ["mixer"])
+    runs_as("mixer", hangs(ignores_signals: true))
     _ = line("80")
     wait(100ms * hung_for)
     if is_stopping { server.signal(each(:term, :int, :hup)) }
@@ -474,12 +416,10 @@ const warning_items = """
   \{"items": [\{"name": "raid", "command": "disks"}, \{"name": "clock", "command": "date"}]}
   """
 
-fn prints(output: Str) -> Script { Script { steps: [:stdout(output)] } }
-
 // Has the warning's command run once more, as this script.
 fn warning_runs(script: Script) {
-  Exec.register("/bin/sh", script, ["disks"])
-  expect run_command("poke raid") == CommandResult {}
+  runs_as("disks", script)
+  poke("raid")
   warm_up()
 }
 
@@ -513,13 +453,13 @@ test "a blank warning that hangs shows its name once it's overdue" {
     answers("disks", "")
     _ = line("80")
     wait(500ms)
-    Exec.register("/bin/sh", Script { steps: [:sleep(24h)] }, ["disks"])
+    runs_as("disks", hangs())
     wait(2s)
     expect line("80") == "14:05"
-    expect run_command("status").stdout == "raid: running, nothing to show\nclock: waiting, fresh\n"
+    expect status() == "raid: running, nothing to show\nclock: waiting, fresh\n"
     wait(1s)
     expect line("80") == "raid? | 14:05"
-    expect run_command("status").stdout == "raid: running, old\nclock: waiting, fresh\n"
+    expect status() == "raid: running, old\nclock: waiting, fresh\n"
 
     // It stays there through several timeouts.
     for _ in 0..10 {
@@ -538,7 +478,7 @@ test "an item that has never answered shows its name once a run has failed" {
     """
   with_config(setup, _ => {
     answers("date", "14:05\n")
-    Exec.register("/bin/sh", Script { steps: [:sleep(1s)], code: 127 }, ["sleep 1; exit 127"])
+    runs_as("sleep 1; exit 127", Script { steps: [:sleep(1s)], code: 127 })
     _ = line("80")
     wait(500ms)
     expect line("80") == "14:05"
@@ -591,7 +531,7 @@ type Breakage = exits | hangs | babbles | cannot_start
 
 table script_of(breakage: Breakage) -> Script {
   :exits        => Script { code: 1 }
-  :hangs        => Script { steps: [:sleep(24h)] }
+  :hangs        => hangs()
   :babbles      => prints("a\nb\n99\nd\n")
   :cannot_start => Script { runnable: false }
 }
@@ -620,7 +560,7 @@ test "an ordinary item ignores the directory" {
     expect send("line 80 volume /w/b\n") == "ok volume 40%\n"
     expect runs_of("mixer") == 1
 
-    expect run_command("poke volume --in /w/c") == CommandResult {}
+    poke("volume --in /w/c")
     wait(1s)
     expect runs_of("mixer") == 2
   })
@@ -639,12 +579,6 @@ test "a bad directory is refused, and nothing runs" {
     expect Exec.calls.is_empty()
   })
 }
-
-fn branch_is(directory: Str, script: Script) {
-  Exec.register("/bin/sh", script, ["cat branch", directory])
-}
-
-fn status() -> Text { run_command("status").stdout }
 
 // git is per-directory, and the clock has already answered. `top` and `git` are more settings.
 fn with_git(top: Str, git: Str, scene: fn()) {
@@ -691,15 +625,15 @@ test "a poke reaches one directory or all that are remembered, and adds none" {
     view_both()
     branch_is("/w/a", prints("one\n"))
     branch_is("/w/b", prints("two\n"))
-    expect run_command("poke git --in /w/a") == CommandResult {}
+    poke("git --in /w/a")
     wait(5s)
     expect line("80 --in /w/a") == "one | 14:05" and line("80 --in /w/b") == "fix-login | 14:05"
 
-    expect run_command(each("poke git", "poke git --in ''")) == CommandResult {}
+    poke(each("git", "git --in ''"))
     wait(1s)
     expect line("80 --in /w/b") == "two | 14:05"
 
-    expect run_command("poke git --in /w/c") == CommandResult {}
+    poke("git --in /w/c")
     expect line("80 clock --in /w/c") == "14:05"
     wait(1s)
     expect [runs_of("/w/a"), runs_of("/w/b"), runs_of("cat branch")] == [3, 2, 5]
@@ -711,7 +645,7 @@ test "a poke reaches one directory or all that are remembered, and adds none" {
 test "a run that hangs in one directory holds up no other" {
   with_git("", `"interval": "1s", "timeout": "1m", `, () => {
     view_both()
-    branch_is("/w/a", Script { steps: [:sleep(24h)] })
+    branch_is("/w/a", hangs())
     wait(3400ms)
     expect line("80 --in /w/a") == "main? | 14:05" and line("80 --in /w/b") == "fix-login | 14:05"
     expect status().starts_with("git in /w/a: running, old\n")
@@ -748,7 +682,7 @@ test "a request with no directory leaves a per-directory item out, and doesn't v
 
 test "a new directory is marked at once, and isn't run, while 32 others hang" {
   with_git("", `"timeout": "1m", `, () => {
-    Exec.register("/bin/sh", Script { steps: [:sleep(24h)] }, ["cat branch"])
+    runs_as("cat branch", hangs())
     _ = tasks.map_index(32, at => line("80 --in /w/{at + 1}"))
     wait(1s)
     expect line("80 --in /w/33") == "git? | 14:05"
@@ -804,7 +738,7 @@ test "no line has another directory's answer, while clients make it forget them 
 
     // A slow sweep may remove the idle file of a directory that has come back. Its next run makes
     // another.
-    expect run_command("poke git") == CommandResult {}
+    poke("git")
     wait(1s)
     expect lock_count() == 33
   })
@@ -850,15 +784,15 @@ test "only the items that are asked for are counted, once each" {
 
 test "an item with nothing to show isn't counted, and an old answer is" {
   with_items(plus, song_load_clock, () => {
-    Exec.register("/bin/sh", Script { steps: [:sleep(3s)] }, ["player"])
+    runs_as("player", Script { steps: [:sleep(3s)] })
     warm_up()
     expect line("30") == "load 0.52 | 14:05" and status().starts_with("song: running, no answer")
     wait(3s)
     expect line("30") == "load 0.52 | 14:05" and status().starts_with("song: waiting, nothing to")
 
     for script in [prints("Bohemian Rhapsody - Queen\n"), Script { code: 1 }] {
-      Exec.register("/bin/sh", script, ["player"])
-      expect run_command("poke song") == CommandResult {}
+      runs_as("player", script)
+      poke("song")
       wait(1s)
       expect line("30") == "load 0.52 | 14:05 | +1"
     }
@@ -870,7 +804,7 @@ test "an item with nothing to show isn't counted, and an old answer is" {
 test "an item that would appear by its name is counted" {
   backup = `{"name": "nightly-offsite-backup", "command": "backup"}`
   with_items(plus, "{song_load_clock}, {backup}", () => {
-    Exec.register("/bin/sh", Script { code: 1 }, ["backup"])
+    runs_as("backup", Script { code: 1 })
     warm_up()
     expect line("31 nightly-offsite-backup clock") == "nightly-offsite-backup? | 14:05"
     expect line("20 nightly-offsite-backup clock") == "14:05 | +1"
@@ -1077,7 +1011,7 @@ test "an answer's age counts from the end of its run, however the daemon is paus
   setup = `{"items": [{"name": "t", "command": "slow", "interval": "58s", "timeout": "1h"}]}`
   with_config(setup, _ => {
     sim.set_max_delay(0ms)
-    Exec.register("/bin/sh", Script { steps: [:sleep(24h)] })
+    runs_as("slow", hangs())
     Exec.register_once("/bin/sh", Script { steps: [:stdout("up\n"), :sleep(1ms * run_ms)] })
     start = Clock.monotonic()
     end = start + 1ms * run_ms
