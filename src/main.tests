@@ -1,6 +1,7 @@
 // These tests run the real main on a simulated machine. The scripts in test/ use real processes.
 import exec { Script }
 import file_details
+import json
 import net
 import sim
 import sockets { Credentials }
@@ -12,8 +13,8 @@ import server/scenarios {
 }
 import ./lock_files
 import ./scenes/helpers {
-  answers, branch_is, hangs, line, poke, prints, runs_as, runs_of, send, status, warm_up,
-  with_config, with_daemon,
+  ItemSetup, Setup, clock, config_path, git, volume, with_machine, answers, branch_is, hangs, line,
+  poke, prints, runs_as, runs_of, send, status, warm_up, with_config, with_daemon,
 }
 
 with scenarios
@@ -40,6 +41,7 @@ test "a second daemon refuses to start" {
 
 test "a bad config is refused" {
   with_daemon(_ => {
+    write_file("bad.json", `{"item": []}`)
     result = run_command("serve --config bad.json")
     expect result.exit_code == 2 and result.stderr.contains("item")
   })
@@ -110,8 +112,8 @@ test "commands stop when nobody views them, and start again when someone does" {
 }
 
 test "a run goes on after its viewers have left" {
-  setup = `{"idle_after": "500ms", "items": [{"name": "slow", "command": "sleep 2; echo done"}]}`
-  with_config(setup, _ => {
+  slow = ItemSetup { name: "slow", command: "sleep 2; echo done" }
+  with_config(Setup { items: [slow], idle_after: "500ms" }, _ => {
     runs_as("sleep 2; echo done", Script { steps: [:sleep(2s), :stdout("done\n")] })
     _ = line("80")
     wait(3s)
@@ -121,10 +123,8 @@ test "a run goes on after its viewers have left" {
 }
 
 test "an item that's hidden for lack of room is still viewed" {
-  setup = """
-    \{"idle_after": "1s", "items": [\{"name": "song", "command": "player", "interval": "200ms"}]}
-    """
-  with_config(setup, _ => {
+  player = ItemSetup { name: "song", command: "player", interval: "200ms" }
+  with_config(Setup { items: [player], idle_after: "1s" }, _ => {
     answers("player", "Bohemian Rhapsody\n")
     start = Clock.monotonic()
     for count in 1..=15 {
@@ -138,8 +138,8 @@ test "an item that's hidden for lack of room is still viewed" {
 }
 
 test "two items with the same command run at once" {
-  setup = `{"items": [{"name": "a", "command": "greet"}, {"name": "b", "command": "greet"}]}`
-  with_config(setup, _ => {
+  a = ItemSetup { name: "a", command: "greet" }
+  with_config(Setup { items: [a, ItemSetup { ..a, name: "b" }] }, _ => {
     runs_as("greet", Script { steps: [:sleep(1s), :stdout("hi\n")] })
     _ = line("80")
     wait(500ms)
@@ -150,12 +150,13 @@ test "two items with the same command run at once" {
 }
 
 test "the config is read only at the start" {
-  with_config(`{"items": [{"name": "a", "command": "echo one"}]}`, _ => {
+  a = ItemSetup { name: "a", command: "echo one" }
+  with_config(Setup { items: [a] }, _ => {
     answers("echo one", "one\n")
     answers("echo two", "two\n")
     warm_up()
-    edited = `{"items": [{"name": "a", "command": "echo two"}, {"name": "b", "command": "date"}]}`
-    write_file("/config/statusline/config.json", edited)
+    edited = Setup { items: [ItemSetup { ..a, command: "echo two" }, ItemSetup { ..a, name: "b" }] }
+    write_file(config_path, json.encode(edited))
     poke("a")
     wait(1s)
     expect line("80") == "one" and runs_of("echo one") == 2
@@ -211,12 +212,15 @@ test "status says what each item is doing, and isn't a view" {
 }
 
 // No setting here has its default, and no two have the same value.
-const every_setting = """
-  \{"separator": " 〜 ", "old_mark": "\\u001b[2m(old)", "idle_after": "30s", "items": [
-    \{"name": "clock", "command": "date", "interval": "7s"},
-    \{"name": "volume", "command": "mixer", "timeout": "20s", "grace": "4s"}
-  ]}
-  """
+const every_setting = Setup {
+  items: [
+    ItemSetup { ..clock, interval: "7s" },
+    ItemSetup { ..volume, timeout: "20s", grace: "4s" },
+  ],
+  separator: " 〜 ",
+  old_mark: "\u{1b}[2m(old)",
+  idle_after: "30s",
+}
 
 test "the line has the config's separator and old mark, and makes room for them" {
   with_config(every_setting, _ => {
@@ -367,7 +371,7 @@ test "without the XDG variables, the config and the socket are under the home fo
     main,
     autostart: false,
     settings: ["HOME=/home/ann"],
-    files: [("/home/ann/.config/statusline/config.json", `{"items": []}`)],
+    files: [("/home/ann/.config/statusline/config.json", json.encode(Setup { items: [] }))],
     () => {
       _ = start_command("serve")
       wait(1s)
@@ -412,9 +416,8 @@ test "a client never waits, at any point in a hung command's life or the daemon'
 }
 
 // A warning, which is blank while all is well, beside a clock that's always fresh.
-const warning_items = """
-  \{"items": [\{"name": "raid", "command": "disks"}, \{"name": "clock", "command": "date"}]}
-  """
+const raid = ItemSetup { name: "raid", command: "disks" }
+const warning_items = Setup { items: [raid, clock] }
 
 // Has the warning's command run once more, as this script.
 fn warning_runs(script: Script) {
@@ -442,12 +445,7 @@ test "a warning that fails shows its name if it was blank, and otherwise its tex
 }
 
 test "a blank warning that hangs shows its name once it's overdue" {
-  setup = """
-    \{"items": [
-      \{"name": "raid", "command": "disks", "interval": "1s", "timeout": "1m"},
-      \{"name": "clock", "command": "date"}
-    ]}
-    """
+  setup = Setup { items: [ItemSetup { ..raid, interval: "1s", timeout: "1m" }, clock] }
   with_config(setup, _ => {
     answers("date", "14:05\n")
     answers("disks", "")
@@ -470,12 +468,7 @@ test "a blank warning that hangs shows its name once it's overdue" {
 }
 
 test "an item that has never answered shows its name once a run has failed" {
-  setup = """
-    \{"items": [
-      \{"name": "bat", "command": "sleep 1; exit 127"},
-      \{"name": "clock", "command": "date"}
-    ]}
-    """
+  setup = Setup { items: [ItemSetup { name: "bat", command: "sleep 1; exit 127" }, clock] }
   with_config(setup, _ => {
     answers("date", "14:05\n")
     runs_as("sleep 1; exit 127", Script { steps: [:sleep(1s)], code: 127 })
@@ -502,7 +495,7 @@ test "a name has the importance that its blank answer gave, or else 0" {
 }
 
 test "a blank answer with no interval stays fresh, and a name needs room for the config's mark" {
-  with_config(`{"old_mark": " (old)", "items": [{"name": "raid", "command": "disks"}]}`, _ => {
+  with_config(Setup { items: [raid], old_mark: " (old)" }, _ => {
     warning_runs(prints(""))
     wait(24h)
     expect line("80 raid") == ""
@@ -513,9 +506,7 @@ test "a blank answer with no interval stays fresh, and a name needs room for the
 }
 
 test "a blank answer grows old while nobody is viewing" {
-  setup = """
-    \{"idle_after": "1s", "items": [\{"name": "raid", "command": "disks", "interval": "1s"}]}
-    """
+  setup = Setup { items: [ItemSetup { ..raid, interval: "1s" }], idle_after: "1s" }
   with_config(setup, _ => {
     answers("disks", "")
     warm_up()
@@ -580,14 +571,9 @@ test "a bad directory is refused, and nothing runs" {
   })
 }
 
-// git is per-directory, and the clock has already answered. `top` and `git` are more settings.
-fn with_git(top: Str, git: Str, scene: fn()) {
-  setup = """
-    \{{top}"items": [
-      \{{git}"name": "git", "command": "cat branch", "per_directory": true},
-      \{"name": "clock", "command": "date"}
-    ]}
-    """
+// git is per-directory, and the clock has already answered.
+fn with_git(interval: Text? = none, timeout: Text? = none, idle_after: Text? = none, scene: fn()) {
+  setup = Setup { items: [ItemSetup { ..git, interval, timeout }, clock], idle_after }
   with_config(setup, _ => {
     answers("date", "14:05\n")
     branch_is("/w/a", prints("main\n"))
@@ -604,7 +590,7 @@ fn view_both() {
 }
 
 test "each directory has its own answer" {
-  with_git("", "", () => {
+  with_git(() => {
     expect status() == "git: not viewed, no answer yet\nclock: waiting, fresh\n"
     for (directory, expected) in [("/w/a", "main | 14:05"), ("/w/b", "fix-login | 14:05")] {
       expect line("80 --in {directory}") == "14:05"
@@ -621,7 +607,7 @@ test "each directory has its own answer" {
 }
 
 test "a poke reaches one directory or all that are remembered, and adds none" {
-  with_git("", "", () => {
+  with_git(() => {
     view_both()
     branch_is("/w/a", prints("one\n"))
     branch_is("/w/b", prints("two\n"))
@@ -643,7 +629,7 @@ test "a poke reaches one directory or all that are remembered, and adds none" {
 }
 
 test "a run that hangs in one directory holds up no other" {
-  with_git("", `"interval": "1s", "timeout": "1m", `, () => {
+  with_git(interval: "1s", timeout: "1m", () => {
     view_both()
     branch_is("/w/a", hangs())
     wait(3400ms)
@@ -655,7 +641,7 @@ test "a run that hangs in one directory holds up no other" {
 }
 
 test "a view in one directory keeps no other running" {
-  with_git(`"idle_after": "1s", `, `"interval": "200ms", `, () => {
+  with_git(interval: "200ms", idle_after: "1s", () => {
     view_both()
     wait(1s)
     runs = runs_of("/w/a")
@@ -672,7 +658,7 @@ test "a view in one directory keeps no other running" {
 }
 
 test "a request with no directory leaves a per-directory item out, and doesn't view it" {
-  with_git("", "", () => {
+  with_git(() => {
     expect line("80 --in ''") == "14:05" and line("80 git --in ''") == ""
     expect send("line 80\n") == "ok 14:05\n"
     wait(1s)
@@ -681,7 +667,7 @@ test "a request with no directory leaves a per-directory item out, and doesn't v
 }
 
 test "a new directory is marked at once, and isn't run, while 32 others hang" {
-  with_git("", `"timeout": "1m", `, () => {
+  with_git(timeout: "1m", () => {
     runs_as("cat branch", hangs())
     _ = tasks.map_index(32, at => line("80 --in /w/{at + 1}"))
     wait(1s)
@@ -704,7 +690,7 @@ fn visit(number: Int) {
 }
 
 test "the directory that was viewed longest ago is forgotten, and so is its lock's file" {
-  with_git("", "", () => {
+  with_git(() => {
     for number in 1..=32 { visit(number) }
     expect line("80 --in /w/1") == "branch 1 | 14:05"
     visit(33)
@@ -718,7 +704,7 @@ test "the directory that was viewed longest ago is forgotten, and so is its lock
 }
 
 test "no line has another directory's answer, while clients make it forget them in any order" {
-  with_git("", "", () => {
+  with_git(() => {
     for number in 1..=30 { visit(number) }
     for number in 31..=36 { branch_is("/w/{number}", prints("branch {number}\n")) }
     sim.set_max_delay(100ms)
@@ -744,15 +730,13 @@ test "no line has another directory's answer, while clients make it forget them 
   })
 }
 
-const plus = `"more_mark": "+", `
-const song_load_clock = """
-  \{"name": "song", "command": "player"}, \{"name": "load", "command": "uptime"},
-  \{"name": "clock", "command": "date"}
-  """
+const song = ItemSetup { name: "song", command: "player" }
+const load = ItemSetup { name: "load", command: "uptime" }
+const counted = Setup { items: [song, load, clock], more_mark: "+" }
 
-// No command has run yet. `top` is more settings.
-fn with_items(top: Str, items: Str, scene: fn()) {
-  with_config("\{{top}\"items\": [{items}]}", _ => {
+// No command has run yet. The clock is the most important, and the song the least.
+fn with_answers(setup: Setup, scene: fn()) {
+  with_config(setup, _ => {
     answers("player", "Bohemian Rhapsody - Queen\n")
     answers("uptime", "load 0.52\n0.52\n1\n")
     answers("date", "14:05\n14:05\n10\n")
@@ -761,8 +745,8 @@ fn with_items(top: Str, items: Str, scene: fn()) {
 }
 
 test "a line ends with a count just when it hides an item and the config has a mark" {
-  (top, narrow) = each((plus, "load 0.52 | 14:05 | +1"), ("", "load 0.52 | 14:05"))
-  with_items(top, song_load_clock, () => {
+  (more_mark, narrow) = each((some("+"), "load 0.52 | 14:05 | +1"), (none, "load 0.52 | 14:05"))
+  with_answers(Setup { ..counted, more_mark }, () => {
     warm_up()
     expect tasks.map([45, 40, 30], width => line("{width}")) == [
       "Bohemian Rhapsody - Queen | load 0.52 | 14:05",
@@ -773,7 +757,7 @@ test "a line ends with a count just when it hides an item and the config has a m
 }
 
 test "only the items that are asked for are counted, once each" {
-  with_items(plus, song_load_clock, () => {
+  with_answers(counted, () => {
     warm_up()
     expect line("20 song clock song") == "14:05 | +1"
     expect line("20 song") == "+1" and line("20 clock") == "14:05"
@@ -783,7 +767,7 @@ test "only the items that are asked for are counted, once each" {
 }
 
 test "an item with nothing to show isn't counted, and an old answer is" {
-  with_items(plus, song_load_clock, () => {
+  with_answers(counted, () => {
     runs_as("player", Script { steps: [:sleep(3s)] })
     warm_up()
     expect line("30") == "load 0.52 | 14:05" and status().starts_with("song: running, no answer")
@@ -802,8 +786,8 @@ test "an item with nothing to show isn't counted, and an old answer is" {
 }
 
 test "an item that would appear by its name is counted" {
-  backup = `{"name": "nightly-offsite-backup", "command": "backup"}`
-  with_items(plus, "{song_load_clock}, {backup}", () => {
+  backup = ItemSetup { name: "nightly-offsite-backup", command: "backup" }
+  with_answers(Setup { ..counted, items: [song, load, clock, backup] }, () => {
     runs_as("backup", Script { code: 1 })
     warm_up()
     expect line("31 nightly-offsite-backup clock") == "nightly-offsite-backup? | 14:05"
@@ -812,8 +796,7 @@ test "an item that would appear by its name is counted" {
 }
 
 test "a per-directory item is counted by its answer for the directory that's asked for" {
-  git = `{"name": "git", "command": "cat branch", "per_directory": true}`
-  with_items(plus, "{git}, {song_load_clock}", () => {
+  with_answers(Setup { ..counted, items: [git, song, load, clock] }, () => {
     branch_is("/w/a", prints("main\n"))
     branch_is("/w/b", prints("feature/rework-the-login-page\n"))
     for directory in ["/w/a", "/w/b"] { _ = line("80 --in {directory}") }
@@ -825,8 +808,8 @@ test "a per-directory item is counted by its answer for the directory that's ask
 }
 
 test "a count may have two digits" {
-  songs = List.filled_by(12, at => `{"command": "player", "name": "song` + "{at}" + `"}, `)
-  with_items(plus, songs.join("") + `{"name": "clock", "command": "date"}`, () => {
+  songs = List.filled_by(12, at => ItemSetup { ..song, name: "song{at}" })
+  with_answers(Setup { ..counted, items: songs + [clock] }, () => {
     warm_up()
     expect line("20") == "14:05 | +12" and line("10") == "+13"
   })
@@ -834,16 +817,16 @@ test "a count may have two digits" {
 
 // An unfinished escape sequence mustn't swallow the number.
 test "the count has the config's separator and its cleaned mark" {
-  mark = each("…", `\u001b[2m…\n`, `…\u001b[`)
-  with_items(`"separator": " · ", "more_mark": "` + mark + `", `, song_load_clock, () => {
+  more_mark = each("…", "\u{1b}[2m…\n", "…\u{1b}[")
+  with_answers(Setup { ..counted, separator: " · ", more_mark }, () => {
     warm_up()
     expect line("30") == "load 0.52 · 14:05 · …1"
   })
 }
 
 test "the daemon doesn't start with a more_mark that isn't visible" {
-  setup = `{"items": [], "more_mark": "` + each("", " ", `\u001b[2m`) + `"}`
-  scenarios.run(main, autostart: false, files: [("config.json", setup)], () => {
+  setup = Setup { items: [], more_mark: each("", " ", "\u{1b}[2m") }
+  scenarios.run(main, autostart: false, files: [("config.json", json.encode(setup))], () => {
     result = run_command("--folder /run/me serve --config config.json")
     expect result.exit_code == 2
     expect result.stderr.contains("more_mark") and result.stderr.contains("must be visible")
@@ -916,14 +899,8 @@ test "my files stay as they are, whether I made them before the daemon started o
   earlier: MyFiles,
   later: MyFiles,
 ) {
-  setup = """
-    \{"items": [
-      \{"name": "git", "command": "cat branch", "per_directory": true},
-      \{"name": "clock", "command": "date"}
-    ]}
-    """
-  files: [(Str, [u8])] = [("config.json", setup), ("/run/me/statusline/target", "data\n")]
-  scenarios.run(main, autostart: false, settings: ["XDG_RUNTIME_DIR=/run/me"], files: files, () => {
+  with_machine(Setup { items: [git, clock] }, () => {
+    write_file("/run/me/statusline/target", "data\n")
     answers("date", "14:05\n")
     answers("cat branch", "main\n")
     var mine = make_files(earlier)
@@ -934,7 +911,7 @@ test "my files stay as they are, whether I made them before the daemon started o
     }
 
     var before = states_of(mine)
-    server = start_command("serve --config config.json")
+    server = start_command("serve")
     wait(1s)
     added = make_files(later)
     mine.extend(added)
@@ -960,8 +937,8 @@ test "my files stay as they are, whether I made them before the daemon started o
 
 // Each run takes this long, and then prints its number. The first has just started.
 fn with_slow_item(run_time: Duration, scene: fn()) {
-  setup = `{"items": [{"name": "t", "command": "slow", "interval": "3s", "timeout": "1m"}]}`
-  with_config(setup, _ => {
+  slow = ItemSetup { name: "t", command: "slow", interval: "3s", timeout: "1m" }
+  with_config(Setup { items: [slow] }, _ => {
     sim.set_max_delay(0ms)
     for number in 1..=3 {
       Exec.register_once("/bin/sh", Script { steps: [:sleep(run_time), :stdout("{number}\n")] })
@@ -1008,8 +985,8 @@ test "an answer's age counts from the end of its run, however the daemon is paus
   run_ms: Millis,
   pauses: Pauses,
 ) {
-  setup = `{"items": [{"name": "t", "command": "slow", "interval": "58s", "timeout": "1h"}]}`
-  with_config(setup, _ => {
+  slow = ItemSetup { name: "t", command: "slow", interval: "58s", timeout: "1h" }
+  with_config(Setup { items: [slow] }, _ => {
     sim.set_max_delay(0ms)
     runs_as("slow", hangs())
     Exec.register_once("/bin/sh", Script { steps: [:stdout("up\n"), :sleep(1ms * run_ms)] })

@@ -1,35 +1,60 @@
 // What the scenes share. A scene runs the real main on a simulated machine, where each command is
 // played by a script.
 import exec { Script }
+import json { Json }
 import net
 import server/scenarios { CommandResult, HostProcess, main_host, run_command, start_command, wait }
 import /src/main
 
 with scenarios
 
-const two_items = """
-  \{"items": [
-    \{"name": "clock", "command": "date", "interval": "5s"},
-    \{"name": "volume", "command": "mixer"}
-  ]}
-  """
+// A config file, as a user would write it. It may be invalid, and leaves out a setting that's none.
+pub data Setup is Json {
+  items: List<ItemSetup>,
+  separator: Text? = none,
+  old_mark: Text? = none,
+  more_mark: Text? = none,
+  idle_after: Text? = none,
+}
 
-pub fn with_daemon(scene: fn(HostProcess)) { with_config(two_items, scene) }
+pub data ItemSetup is Json {
+  name: Text,
+  command: Text,
+  per_directory: Bool? = none,
+  interval: Text? = none,
+  timeout: Text? = none,
+  grace: Text? = none,
+}
 
-pub fn with_config(setup: Str, scene: fn(HostProcess)) {
+pub const config_path = "/config/statusline/config.json"
+pub const clock = ItemSetup { name: "clock", command: "date" }
+pub const volume = ItemSetup { name: "volume", command: "mixer" }
+pub const git = ItemSetup { name: "git", command: "cat branch", per_directory: true }
+
+// The daemon hasn't been started.
+pub fn with_machine(setup: Setup, scene: fn()) {
   scenarios.run(
     main.main,
     autostart: false,
     settings: ["XDG_RUNTIME_DIR=/run/me", "XDG_CONFIG_HOME=/config"],
-    files: [("/config/statusline/config.json", setup), ("bad.json", `{"item": []}`)],
-    () => {
-      answers("date", "Wed 14:05\n14:05\n5\n")
-      answers("mixer", "volume 40%\n40%\n1\n")
-      server = start_command("serve")
-      wait(1s)
-      scene(server)
-    },
+    files: [(config_path, json.encode(setup))],
+    scene,
   )
+}
+
+// The daemon is up, and nobody has viewed its items.
+pub fn with_config(setup: Setup, scene: fn(HostProcess)) {
+  with_machine(setup, () => {
+    answers("date", "Wed 14:05\n14:05\n5\n")
+    answers("mixer", "volume 40%\n40%\n1\n")
+    server = start_command("serve")
+    wait(1s)
+    scene(server)
+  })
+}
+
+pub fn with_daemon(scene: fn(HostProcess)) {
+  with_config(Setup { items: [ItemSetup { ..clock, interval: "5s" }, volume] }, scene)
 }
 
 pub fn prints(output: Str) -> Script { Script { steps: [:stdout(output)] } }
