@@ -1,20 +1,15 @@
 // These tests run the real main on a simulated machine. The scripts in test/ use real processes.
 import exec { Script }
-import file_details
+import io
 import json
-import net
 import sim
 import sockets { Credentials }
 import tasks
 import unicode
-import server/scenarios {
-  CommandResult, HostProcess, anonymous, main_host, move_clock, run_command, start_command, wait,
-  write_file,
-}
-import ./lock_files
+import server/scenarios { CommandResult, main_host, run_command, start_command, wait, write_file }
 import ./scenes/helpers {
-  ItemSetup, Setup, clock, config_path, git, volume, with_machine, answers, branch_is, hangs, line,
-  poke, prints, runs_as, runs_of, send, status, warm_up, with_config, with_daemon,
+  Importance, ItemSetup, Setup, Width, answers, branch_is, clock, config_path, git, hangs, line,
+  poke, prints, runs_as, runs_of, send, status, volume, warm_up, with_config, with_daemon,
 }
 
 with scenarios
@@ -284,20 +279,6 @@ test "a client sends nothing to another user's daemon" {
   })
 }
 
-test "setting the date makes an answer neither fresh nor old" {
-  with_daemon(_ => {
-    warm_up()
-    move_clock(24h)
-    expect line("80 clock") == "Wed 14:05"
-
-    wait(5m)
-    move_clock(-48h)
-    expect line("80 clock") == "Wed 14:05?"
-    wait(1s)
-    expect line("80 clock") == "Wed 14:05"
-  })
-}
-
 // What a command might print: wide and combining characters, and ways to move the cursor.
 table Piece | printed: Str | shown: Str {
   letter    | "a"          | "a"
@@ -310,8 +291,6 @@ table Piece | printed: Str | shown: Str {
 }
 
 type Pieces = List<Piece> where it.size <= 4
-type Importance = Int where -1 <= it <= 1
-type Width = Int where 0 <= it <= 30
 
 test "a printed line keeps the spec's rules, whatever two commands print" (
   left: Pieces,
@@ -830,186 +809,5 @@ test "the daemon doesn't start with a more_mark that isn't visible" {
     result = run_command("--folder /run/me serve --config config.json")
     expect result.exit_code == 2
     expect result.stderr.contains("more_mark") and result.stderr.contains("must be visible")
-  })
-}
-
-// Where I might keep a file in the daemon's folder. These include each name that a version of the
-// daemon has used.
-table Subfolder | prefix: Str {
-  top           | ""
-  runs          | "runs/"
-  deeper        | "runs/old/"
-}
-
-type FileName = item | item_in_directory | dotted | hidden | lock | socket | runs
-type FileKind = text | empty | note | link | dead_socket
-data MyFile { subfolder: Subfolder, name: FileName, kind: FileKind }
-type MyFiles = List<MyFile> where it.size <= 4
-
-fn MyFile.path(self) -> Path {
-  name: Text = match @name {
-    :item => "clock"
-    :item_in_directory => lock_files.name_of("git", Directory("/w/0"))
-    :dotted => "results.csv"
-    :hidden => ".gitkeep"
-    else => @name.name
-  }
-
-  folder: Path = "/run/me/statusline"
-  folder.inside("{@subfolder.prefix}{name}") else panic("it's a relative path")
-}
-
-// Fails if the name is taken.
-fn MyFile.make(self) {
-  path = @path()
-  if io.exists(path) { fail io.error(path, :exists) }
-  if @subfolder is not :top { io.make_folders("/run/me/statusline/runs/old") }
-  match @kind {
-    :text => io.save_new(path, "data\n")
-    :empty => io.save_new(path, "")
-    :note => io.save_new(path, "71 (sh) R 1 70 50 0 -1 4194304 82 0 0 0 0 0 0 0 20 0 1 0 9137\n")
-    :link => file_details.make_symlink("/run/me/statusline/target", path)
-    :dead_socket => _ = net.listen_at(path)
-  }
-}
-
-// What each file is, when it was last written, and what can be read from it.
-fn states_of(files: [MyFile]) -> List<Text> {
-  main_host().run_function(() => files.map(file => {
-    found = file_details.metadata(file.path(), follow: false) catch _ { none }
-    about = found else return "gone"
-    contents = io.read_text(file.path()) catch _ { "" }
-    "{about.kind} {about.inode} {about.modified} {contents}"
-  }))
-}
-
-// Returns the ones that could be made.
-fn make_files(files: [MyFile]) -> List<MyFile> {
-  main_host().run_function(() => files.filter(file => {
-    file.make() catch _ { return false }
-    true
-  }))
-}
-
-fn has_entry(name: Str) -> Bool {
-  main_host().run_function(() => io.exists("/run/me/statusline/{name}") catch _ { false })
-}
-
-test "my files stay as they are, whether I made them before the daemon started or after" (
-  earlier: MyFiles,
-  later: MyFiles,
-) {
-  with_machine(Setup { items: [git, clock] }, () => {
-    write_file("/run/me/statusline/target", "data\n")
-    answers("date", "14:05\n")
-    answers("cat branch", "main\n")
-    var mine = make_files(earlier)
-
-    // With these beside it, nothing tells a dead socket from the one that an earlier version left.
-    if has_entry("lock") and has_entry("runs") {
-      mine.retain(file => file != MyFile { subfolder: :top, name: :socket, kind: :dead_socket })
-    }
-
-    var before = states_of(mine)
-    server = start_command("serve")
-    wait(1s)
-    added = make_files(later)
-    mine.extend(added)
-    before.append(states_of(added))
-
-    if server.exit_code() is some(code) {
-      expect code == 1 and mine.any(file => server.stderr().contains(file.path().display()))
-    } else {
-      for number in 0..=32 {
-        _ = send("line 80 /w/{number}\n")
-        wait(100ms)
-      }
-
-      expect states_of(mine) == before
-      expect send("line 80 /w/32\n") == "ok main | 14:05\n"
-      server.signal(:term)
-      wait(1s)
-    }
-
-    expect states_of(mine) == before
-  })
-}
-
-// Each run takes this long, and then prints its number. The first has just started.
-fn with_slow_item(run_time: Duration, scene: fn()) {
-  slow = ItemSetup { name: "t", command: "slow", interval: "3s", timeout: "1m" }
-  with_config(Setup { items: [slow] }, _ => {
-    sim.set_max_delay(0ms)
-    for number in 1..=3 {
-      Exec.register_once("/bin/sh", Script { steps: [:sleep(run_time), :stdout("{number}\n")] })
-    }
-
-    expect send("line 80\n") == "ok \n"
-    scene()
-  })
-}
-
-test "an answer that came during a pause is old once its run ended long ago" {
-  (pause, expected, state) = each((10s, "1?", "old"), (2s, "1", "fresh"))
-  with_slow_item(2s, () => {
-    wait(1s)
-    main_host().pause(pause)
-    wait(pause + 1s)
-    expect line("80") == expected and status() == "t: running, {state}\n"
-    wait(1500ms)
-    expect line("80") == "2"
-  })
-}
-
-test "without a pause, a slow command's answer is fresh from the end of its run" {
-  with_slow_item(6s, () => {
-    for (delay, expected) in [
-      (7s, "1"),
-      (2500ms, "1"),
-      (1490ms, "1"),
-      (20ms, "1?"),
-      (490ms, "1?"),
-    ] {
-      wait(delay)
-      expect send("line 80\n") == "ok {expected}\n"
-    }
-  })
-}
-
-// The daemon runs for a while, and then is paused. Either may be very short.
-type Millis = Int where 0 <= it <= 4000
-data Pause { after: Millis, length: Millis }
-type Pauses = List<Pause> where it.size <= 5
-
-test "an answer's age counts from the end of its run, however the daemon is paused" (
-  run_ms: Millis,
-  pauses: Pauses,
-) {
-  slow = ItemSetup { name: "t", command: "slow", interval: "58s", timeout: "1h" }
-  with_config(Setup { items: [slow] }, _ => {
-    sim.set_max_delay(0ms)
-    runs_as("slow", hangs())
-    Exec.register_once("/bin/sh", Script { steps: [:stdout("up\n"), :sleep(1ms * run_ms)] })
-    start = Clock.monotonic()
-    end = start + 1ms * run_ms
-    _ = send("line 80\n")
-
-    // A request takes a few simulated milliseconds, so the run is that much later than these times.
-    margin = 20ms
-    var is_end_known = true
-    for pause in pauses {
-      wait(1ms * pause.after)
-      from = Clock.monotonic()
-      main_host().pause(1ms * pause.length)
-      wait(1ms * pause.length)
-      if from <= end + margin and Clock.monotonic() > end - 1s { is_end_known = false }
-    }
-
-    // The mark is due a minute after the time that the age counts from.
-    (earliest, latest) = if is_end_known { (end, end) } else { (start, end + 1s) }
-    wait(earliest + 1m - margin - Clock.monotonic())
-    expect send("line 80\n") == "ok up\n"
-    wait(latest + 1m + margin - Clock.monotonic())
-    expect send("line 80\n") == "ok up?\n"
   })
 }

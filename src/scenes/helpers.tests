@@ -26,6 +26,9 @@ pub data ItemSetup is Json {
   grace: Text? = none,
 }
 
+pub type Importance = Int where -1 <= it <= 1
+pub type Width = Int where 0 <= it <= 30
+
 pub const config_path = "/config/statusline/config.json"
 pub const clock = ItemSetup { name: "clock", command: "date" }
 pub const volume = ItemSetup { name: "volume", command: "mixer" }
