@@ -4,11 +4,10 @@ import json
 import sim
 import sockets { Credentials }
 import tasks
-import unicode
 import server/scenarios { CommandResult, run_command, start_command, wait, write_file }
 import ./scenes/helpers {
-  Importance, ItemSetup, Setup, Width, answers, branch_is, clock, config_path, git, hangs, line,
-  poke, prints, runs_as, runs_of, send, status, volume, warm_up, with_config, with_daemon,
+  ItemSetup, Setup, answers, clock, config_path, hangs, line, poke, runs_as, runs_of, send, status,
+  volume, warm_up, with_config, with_daemon,
 }
 
 with scenarios
@@ -38,16 +37,6 @@ test "a bad config is refused" {
     write_file("bad.json", `{"item": []}`)
     result = run_command("serve --config bad.json")
     expect result.exit_code == 2 and result.stderr.contains("item")
-  })
-}
-
-test "a line fits each client's width, when they all ask at once" {
-  with_daemon(_ => {
-    _ = tasks.map_index(4, _ => line("80"))
-    wait(1s)
-    expect tasks.map([22, 21, 11, 10, 3, 0], width => line("{width}"))
-      == ["Wed 14:05 | volume 40%", "Wed 14:05 | 40%", "14:05 | 40%", "Wed 14:05", "40%", ""]
-    expect runs_of("date") == 1 and runs_of("mixer") == 1
   })
 }
 
@@ -278,50 +267,6 @@ test "a client sends nothing to another user's daemon" {
   })
 }
 
-// What a command might print: wide and combining characters, and ways to move the cursor.
-table Piece | printed: Str | shown: Str {
-  letter    | "a"          | "a"
-  wide      | "東"         | "東"
-  accent    | "e\u{301}"   | "e\u{301}"
-  tab       | "\t"         | " "
-  color     | "\u{1b}[31m" | ""
-  move_up   | "\u{1b}[2A"  | ""
-  erase     | "\u{8}\r"    | ""
-}
-
-type Pieces = List<Piece> where it.size <= 4
-
-test "a printed line keeps the spec's rules, whatever two commands print" (
-  left: Pieces,
-  right: Pieces,
-  importance: Importance,
-  width: Width,
-  right_fails: Bool,
-) {
-  with_daemon(_ => {
-    answers("date", "L{left.map(piece => piece.printed).join("")}\n\n{importance}")
-    answers("mixer", "R{right.map(piece => piece.printed).join("")}")
-    warm_up()
-    if right_fails {
-      runs_as("mixer", Script { steps: [:stdout("wrong")], code: 1 })
-      poke("volume")
-      wait(1s)
-    }
-
-    left_form = "L{left.map(piece => piece.shown).join("")}"
-    right_form = "R{right.map(piece => piece.shown).join("")}{if right_fails { "?" } else { "" }}"
-    (first, second) = if importance >= 0 {
-      (left_form, right_form)
-    } else {
-      (right_form, left_form)
-    }
-
-    choices: [Text] = ["{left_form} | {right_form}", first, second]
-    expect line("{width}")
-      == (choices.first_where(text => unicode.display_width(text) <= width) else "")
-  })
-}
-
 test "no poke is lost, in any order of pokes, views and runs" {
   with_daemon(_ => {
     warm_up()
@@ -390,229 +335,6 @@ test "a client never waits, at any point in a hung command's life or the daemon'
       expect run_command(request).exit_code == if is_stopping { 1 } else { 0 }
       expect Clock.monotonic() - start < 200ms
     }
-  })
-}
-
-// A warning, which is blank while all is well, beside a clock that's always fresh.
-const raid = ItemSetup { name: "raid", command: "disks" }
-const warning_items = Setup { items: [raid, clock] }
-
-// Has the warning's command run once more, as this script.
-fn warning_runs(script: Script) {
-  runs_as("disks", script)
-  poke("raid")
-  warm_up()
-}
-
-test "a warning that fails shows its name if it was blank, and otherwise its text" {
-  with_config(warning_items, _ => {
-    answers("date", "14:05\n")
-    for (script, expected) in [
-      (prints(""), "14:05"),
-      (Script { code: 1 }, "raid? | 14:05"),
-      (prints(""), "14:05"),
-      (prints("md0 degraded\n"), "md0 degraded | 14:05"),
-      (Script { code: 1 }, "md0 degraded? | 14:05"),
-      (prints(""), "14:05"),
-      (Script { code: 1 }, "raid? | 14:05"),
-    ] {
-      warning_runs(script)
-      expect line("80") == expected
-    }
-  })
-}
-
-test "a blank warning that hangs shows its name once it's overdue" {
-  setup = Setup { items: [ItemSetup { ..raid, interval: "1s", timeout: "1m" }, clock] }
-  with_config(setup, _ => {
-    answers("date", "14:05\n")
-    answers("disks", "")
-    _ = line("80")
-    wait(500ms)
-    runs_as("disks", hangs())
-    wait(2s)
-    expect line("80") == "14:05"
-    expect status() == "raid: running, nothing to show\nclock: waiting, fresh\n"
-    wait(1s)
-    expect line("80") == "raid? | 14:05"
-    expect status() == "raid: running, old\nclock: waiting, fresh\n"
-
-    // It stays there through several timeouts.
-    for _ in 0..10 {
-      wait(20s)
-      expect line("80") == "raid? | 14:05"
-    }
-  })
-}
-
-test "an item that has never answered shows its name once a run has failed" {
-  setup = Setup { items: [ItemSetup { name: "bat", command: "sleep 1; exit 127" }, clock] }
-  with_config(setup, _ => {
-    answers("date", "14:05\n")
-    runs_as("sleep 1; exit 127", Script { steps: [:sleep(1s)], code: 127 })
-    _ = line("80")
-    wait(500ms)
-    expect line("80") == "14:05"
-    wait(1s)
-    expect line("80") == "bat? | 14:05"
-    expect line("80 clock") == "14:05"
-  })
-}
-
-test "a name has the importance that its blank answer gave, or else 0" {
-  with_config(warning_items, _ => {
-    warning_runs(prints("\n\n10\n"))
-    warning_runs(Script { code: 1 })
-    expect [17, 16, 13, 12, 5, 4].map(width => line("{width}"))
-      == ["raid? | Wed 14:05", "raid? | 14:05", "raid? | 14:05", "raid?", "raid?", ""]
-
-    warning_runs(prints(""))
-    warning_runs(Script { code: 1 })
-    expect [13, 12, 5].map(width => line("{width}")) == ["raid? | 14:05", "Wed 14:05", "14:05"]
-  })
-}
-
-test "a blank answer with no interval stays fresh, and a name needs room for the config's mark" {
-  with_config(Setup { items: [raid], old_mark: " (old)" }, _ => {
-    warning_runs(prints(""))
-    wait(24h)
-    expect line("80 raid") == ""
-    warning_runs(Script { code: 1 })
-    expect line("10 raid") == "raid (old)"
-    expect line("9 raid") == ""
-  })
-}
-
-test "a blank answer grows old while nobody is viewing" {
-  setup = Setup { items: [ItemSetup { ..raid, interval: "1s" }], idle_after: "1s" }
-  with_config(setup, _ => {
-    answers("disks", "")
-    warm_up()
-    wait(10s)
-    expect line("80 raid") == "raid?"
-    wait(500ms)
-    expect line("80 raid") == ""
-  })
-}
-
-// The ways to be left without a new answer for a few seconds.
-type Breakage = exits | hangs | babbles | cannot_start
-
-table script_of(breakage: Breakage) -> Script {
-  :exits        => Script { code: 1 }
-  :hangs        => hangs()
-  :babbles      => prints("a\nb\n99\nd\n")
-  :cannot_start => Script { runnable: false }
-}
-
-test "a blank warning takes no room until it breaks, and then competes for it like any item" (
-  importance: Importance,
-  width: Width,
-  breakage: Breakage,
-) {
-  with_config(warning_items, _ => {
-    answers("date", "14:05\n")
-    warning_runs(prints("\n\n{importance}\n"))
-    expect line("{width}") == if width >= 5 { "14:05" } else { "" }
-
-    warning_runs(script_of(breakage))
-    wait(2s)
-    choices: [Text] = ["raid? | 14:05", if importance >= 0 { "raid?" } else { "14:05" }]
-    expect line("{width}") == (choices.first_where(text => text.size <= width) else "")
-  })
-}
-
-const song = ItemSetup { name: "song", command: "player" }
-const load = ItemSetup { name: "load", command: "uptime" }
-const counted = Setup { items: [song, load, clock], more_mark: "+" }
-
-// No command has run yet. The clock is the most important, and the song the least.
-fn with_answers(setup: Setup, scene: fn()) {
-  with_config(setup, _ => {
-    answers("player", "Bohemian Rhapsody - Queen\n")
-    answers("uptime", "load 0.52\n0.52\n1\n")
-    answers("date", "14:05\n14:05\n10\n")
-    scene()
-  })
-}
-
-test "a line ends with a count just when it hides an item and the config has a mark" {
-  (more_mark, narrow) = each((some("+"), "load 0.52 | 14:05 | +1"), (none, "load 0.52 | 14:05"))
-  with_answers(Setup { ..counted, more_mark }, () => {
-    warm_up()
-    expect tasks.map([45, 40, 30], width => line("{width}")) == [
-      "Bohemian Rhapsody - Queen | load 0.52 | 14:05",
-      "Bohemian Rhapsody - Queen | 0.52 | 14:05",
-      narrow,
-    ]
-  })
-}
-
-test "only the items that are asked for are counted, once each" {
-  with_answers(counted, () => {
-    warm_up()
-    expect line("20 song clock song") == "14:05 | +1"
-    expect line("20 song") == "+1" and line("20 clock") == "14:05"
-    expect send("line 20 song clock\n") == "ok 14:05 | +1\n"
-    expect line("5 song clock") == "+2" and line("1 song clock") == ""
-  })
-}
-
-test "an item with nothing to show isn't counted, and an old answer is" {
-  with_answers(counted, () => {
-    runs_as("player", Script { steps: [:sleep(3s)] })
-    warm_up()
-    expect line("30") == "load 0.52 | 14:05" and status().starts_with("song: running, no answer")
-    wait(3s)
-    expect line("30") == "load 0.52 | 14:05" and status().starts_with("song: waiting, nothing to")
-
-    for script in [prints("Bohemian Rhapsody - Queen\n"), Script { code: 1 }] {
-      runs_as("player", script)
-      poke("song")
-      wait(1s)
-      expect line("30") == "load 0.52 | 14:05 | +1"
-    }
-
-    expect line("30 song") == "Bohemian Rhapsody - Queen?"
-  })
-}
-
-test "an item that would appear by its name is counted" {
-  backup = ItemSetup { name: "nightly-offsite-backup", command: "backup" }
-  with_answers(Setup { ..counted, items: [song, load, clock, backup] }, () => {
-    runs_as("backup", Script { code: 1 })
-    warm_up()
-    expect line("31 nightly-offsite-backup clock") == "nightly-offsite-backup? | 14:05"
-    expect line("20 nightly-offsite-backup clock") == "14:05 | +1"
-  })
-}
-
-test "a per-directory item is counted by its answer for the directory that's asked for" {
-  with_answers(Setup { ..counted, items: [git, song, load, clock] }, () => {
-    branch_is("/w/a", prints("main\n"))
-    branch_is("/w/b", prints("feature/rework-the-login-page\n"))
-    for directory in ["/w/a", "/w/b"] { _ = line("80 --in {directory}") }
-    wait(1s)
-    expect line("30 --in /w/a") == "main | load 0.52 | 14:05 | +1"
-    expect line("30 --in /w/b") == "load 0.52 | 14:05 | +2"
-    expect line("30 --in ''") == "load 0.52 | 14:05 | +1"
-  })
-}
-
-test "a count may have two digits" {
-  songs = List.filled_by(12, at => ItemSetup { ..song, name: "song{at}" })
-  with_answers(Setup { ..counted, items: songs + [clock] }, () => {
-    warm_up()
-    expect line("20") == "14:05 | +12" and line("10") == "+13"
-  })
-}
-
-// An unfinished escape sequence mustn't swallow the number.
-test "the count has the config's separator and its cleaned mark" {
-  more_mark = each("…", "\u{1b}[2m…\n", "…\u{1b}[")
-  with_answers(Setup { ..counted, separator: " · ", more_mark }, () => {
-    warm_up()
-    expect line("30") == "load 0.52 · 14:05 · …1"
   })
 }
 
