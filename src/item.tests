@@ -78,7 +78,7 @@ test "status is sorted by each path's spelling" {
 type Number = Int where 29 <= it <= 36
 type Step = view(Number) | poke(Number?) | start(Number) | finish(Number)
 
-// What the ticket says of one directory.
+// What the model knows of one directory.
 data Remembered {
   number: Int,
   is_due: Bool = false,

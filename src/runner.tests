@@ -25,6 +25,18 @@ fn outcome_with(script: Script, directory: Directory? = none) -> Outcome {
   run_once(clock_config, directory, "w").outcome
 }
 
+// Keeps the clock's command running while `scene` plays. Each run takes a second.
+fn while_running(scene: concurrent fn()) {
+  sim.set_max_delay(0ms)
+  make_lock_folder()
+  Exec.register("/bin/sh", Script { steps: [:sleep(1s), :stdout("14:05\n")] })
+  tasks.cancel_when(scene, () => keep_running(clock_config, 0, "w"))
+}
+
+fn shown() -> Text {
+  Board.view([], none, uptime()).map(entry => entry.long.text()).join("")
+}
+
 test "a command's answer is read if it succeeds" {
   expect outcome_with(Script { steps: [:stdout("a\nb\n7\n")] }) is :answered(:text(entry))
     and entry.importance == 7
@@ -90,33 +102,15 @@ test "a run that's alive in one directory holds back only that item, in that dir
 }
 
 test "a command runs at its interval from a view until the view lapses" {
-  sim.set_max_delay(0ms)
-  make_lock_folder()
-  Exec.register("/bin/sh", Script { steps: [:sleep(1s)] })
-  tasks.cancel_when(
-    () => {
-      _ = tasks.sleep(1h)
-      expect Exec.calls.is_empty()
-      _ = Board.view([], none, uptime())
-      _ = tasks.sleep(12s)
-      expect Exec.calls.size == 3
-      _ = tasks.sleep(1h)
-      expect Exec.calls.size == 13
-    },
-    () => keep_running(clock_config, 0, "w"),
-  )
-}
-
-// Keeps the clock's command running while `scene` plays. Each run takes a second.
-fn while_running(scene: concurrent fn()) {
-  sim.set_max_delay(0ms)
-  make_lock_folder()
-  Exec.register("/bin/sh", Script { steps: [:sleep(1s), :stdout("14:05\n")] })
-  tasks.cancel_when(scene, () => keep_running(clock_config, 0, "w"))
-}
-
-fn shown() -> Text {
-  Board.view([], none, uptime()).map(entry => entry.long.text()).join("")
+  while_running(() => {
+    _ = tasks.sleep(1h)
+    expect Exec.calls.is_empty()
+    _ = shown()
+    _ = tasks.sleep(12s)
+    expect Exec.calls.size == 3
+    _ = tasks.sleep(1h)
+    expect Exec.calls.size == 13
+  })
 }
 
 test "an answer is old when a suspended machine wakes, and is replaced at once" {
