@@ -3,12 +3,11 @@
 import contextlib
 import itertools
 import os
-import tempfile
 from pathlib import Path
 from urllib.parse import quote
 
 from hangs import COMMAND, HANGS, started, unkillable
-from harness import ask, daemon, make_directory, wait_for
+from harness import ask, daemon, enter_new_folder, make_directory, wait_for
 
 command = f"cat branch || {{ {COMMAND}; }}"
 git = {"name": "git", "command": command, "timeout": "1m", "per_directory": True}
@@ -23,7 +22,7 @@ def visit_others(count):
 
 def check(hang):
     # The command only hangs here, where there's no branch.
-    os.chdir(tempfile.mkdtemp(dir=top))
+    enter_new_folder()
     here = quote(os.getcwd())
     Path("hang.py").write_text(hang)
 
@@ -58,7 +57,6 @@ def check(hang):
         wait_for(lambda: len(started()) == 2)
 
 
-top = os.getcwd()
 for survivor in ("a child with the run's descriptors", "a child without them"):
     print(f"{survivor} survives", flush=True)
     check(HANGS[survivor])

@@ -6,23 +6,21 @@ import os
 import socket
 import stat
 import subprocess
-import tempfile
 from pathlib import Path
 from urllib.parse import quote
 
 from hangs import COMMAND, HANGS, started, unkillable
-from harness import ask, daemon, make_directory, serve_command, wait_for
+from harness import ask, daemon, enter_new_folder, make_directory, serve_command, wait_for
 
 ITEMS = [
     {"name": "clock", "command": "echo 14:05"},
     {"name": "load", "command": "echo 0.52"},
     {"name": "git", "command": "cat branch", "per_directory": True},
 ]
-top = os.getcwd()
 
 
-def enter_new_folder():
-    os.chdir(tempfile.mkdtemp(dir=top))
+def enter_with_run_folder():
+    enter_new_folder()
     os.mkdir("run", 0o700)
 
 
@@ -39,7 +37,7 @@ def leave_dead_socket():
 
 
 def my_files_stay_as_they_are(items):
-    enter_new_folder()
+    enter_with_run_folder()
     os.mkdir("run/runs")
     mine = ["run/runs/results.csv", "run/runs/clock", "run/runs/git.bak", "elsewhere"]
     for path in mine:
@@ -58,7 +56,7 @@ def my_files_stay_as_they_are(items):
 
 
 def a_socket_that_another_program_left_stays():
-    enter_new_folder()
+    enter_with_run_folder()
     leave_dead_socket()
     before = state("run/socket")
     for _ in range(2):  # The first try mustn't make the folder look like its own.
@@ -68,7 +66,7 @@ def a_socket_that_another_program_left_stays():
 
 
 def a_plain_file_named_socket_stays_even_in_a_used_folder():
-    enter_new_folder()
+    enter_with_run_folder()
     with daemon(ITEMS):
         pass
     Path("run/socket").unlink(missing_ok=True)
@@ -79,7 +77,7 @@ def a_plain_file_named_socket_stays_even_in_a_used_folder():
 
 
 def a_folder_that_an_earlier_version_has_used_works():
-    enter_new_folder()
+    enter_with_run_folder()
     directory = make_directory("a", "main")
     os.mkdir("run/runs", 0o700)
     git = f"git.{hashlib.sha256(os.fsencode(directory)).hexdigest()}"
@@ -92,7 +90,7 @@ def a_folder_that_an_earlier_version_has_used_works():
 
 
 def an_earlier_versions_run_isnt_started_twice(survivor):
-    enter_new_folder()
+    enter_with_run_folder()
     os.rename("run", "real")
     os.symlink("real", "run")  # The folder may be a link.
     Path("hang.py").write_text(HANGS[survivor])

@@ -1,24 +1,15 @@
 #!/usr/bin/env python3
 """Runs README.md's git item in $PROGRAM, inside a repository, outside one and in broken ones."""
-import json
 import os
-import re
 import shutil
 import subprocess
-import sys
 from pathlib import Path
 from urllib.parse import quote
 
-from harness import ask, daemon, wait_for
+from harness import TOP, ask, daemon, readme_items, skip_without, wait_for
 
-if not shutil.which("git"):
-    Path(os.environ["SKIP_FILE"]).write_text("git isn't installed")
-    sys.exit()
-
-readme = (Path(__file__).parent.parent / "README.md").read_text(encoding="utf-8")
-[config] = [block for block in re.findall("```json(.*?)```", readme, re.S) if '"git"' in block]
-top = os.getcwd()
-os.environ.update(HOME=top, GIT_CEILING_DIRECTORIES=top)
+skip_without("git")
+os.environ.update(HOME=TOP, GIT_CEILING_DIRECTORIES=TOP)
 
 
 def git(*arguments):
@@ -26,14 +17,14 @@ def git(*arguments):
 
 
 def shows(path, status, text):
-    directory = quote(f"{top}/{path}")
+    directory = quote(f"{TOP}/{path}")
     ask(f"poke git {directory}")
     ask(f"line 80 {directory}")
     wait_for(lambda: f"/{path}: waiting, {status}" in ask("status"))
     assert (reply := ask(f"line 80 {directory}")) == f"ok {text}\n", reply
 
 
-with daemon(json.loads(config)["items"]):
+with daemon(readme_items("git")):
     os.mkdir("plain")
     shows("plain", "nothing to show", "")
 

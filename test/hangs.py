@@ -3,8 +3,9 @@ import contextlib
 import ctypes
 import os
 import signal
-import sys
 from pathlib import Path
+
+from harness import skip
 
 PTRACE_DETACH, PTRACE_SEIZE, PTRACE_O_TRACEEXIT = 17, 0x4206, 0x40
 libc = ctypes.CDLL(None)
@@ -43,8 +44,7 @@ def started():
 def unkillable(pid):
     """Holds a killed process just before it exits, as a dead disk would."""
     if ptrace(PTRACE_SEIZE, pid, 0, PTRACE_O_TRACEEXIT) != 0:
-        Path(os.environ["SKIP_FILE"]).write_text("ptrace isn't allowed here")
-        sys.exit()
+        skip("ptrace isn't allowed here")
     try:
         yield
     finally:

@@ -2,10 +2,19 @@
 import contextlib
 import json
 import os
+import re
+import shutil
 import socket
 import subprocess
+import sys
+import tempfile
 import time
 from pathlib import Path
+
+README = Path(__file__).resolve().parent.parent / "README.md"
+
+# The empty folder that the script was started in.
+TOP = os.getcwd()
 
 # If any part of one of these directory names is run as code, it makes a file named x.
 ODD_NAMES = [
@@ -17,6 +26,32 @@ ODD_NAMES = [
     '-P "`touch x`" \\1 #(touch x) %H *,:}\\',
     "東京\U0010feff",  # The last character is the one that stands for the byte FF in Stet.
 ]
+
+
+def skip(reason):
+    Path(os.environ["SKIP_FILE"]).write_text(reason)
+    sys.exit()
+
+
+def skip_without(program):
+    if not shutil.which(program):
+        skip(f"{program} isn't installed")
+
+
+def readme_example(text):
+    """Returns README.md's one block of code that has this text."""
+    blocks = re.findall(r"```\w*\n(.*?)```", README.read_text(encoding="utf-8"), re.S)
+    [block] = [block for block in blocks if text in block]
+    return block
+
+
+def readme_items(name):
+    """Returns the items of README.md's one config that has an item of this name."""
+    return json.loads(readme_example(f'"name": "{name}"'))["items"]
+
+
+def enter_new_folder():
+    os.chdir(tempfile.mkdtemp(dir=TOP))
 
 
 def make_directory(name, branch):

@@ -1,12 +1,10 @@
 #!/usr/bin/env python3
 """Stops and continues $PROGRAM during a run, as Ctrl-Z does. It runs in an empty folder."""
-import os
 import signal
-import tempfile
 import time
 from pathlib import Path
 
-from harness import ask, daemon, wait_for
+from harness import ask, daemon, enter_new_folder, wait_for
 
 # Each run prints its number, and ends when it's told to.
 COMMAND = "echo >> runs; wc -l < runs; until rm exit 2> /dev/null; do sleep 0.05; done"
@@ -18,7 +16,7 @@ def end_run():
 
 
 def check(pause, line, status):
-    os.chdir(tempfile.mkdtemp(dir=top))
+    enter_new_folder()
     with daemon([{"name": "t", "command": COMMAND, "interval": "3s", "timeout": "1m"}]) as process:
         ask("line 80")
         wait_for(Path("runs").exists)
@@ -38,6 +36,5 @@ def check(pause, line, status):
         wait_for(lambda: ask("line 80") == "ok 2\n")
 
 
-top = os.getcwd()
 check(10, "1?", "old")
 check(2, "1", "fresh")

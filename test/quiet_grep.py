@@ -1,14 +1,11 @@
 #!/usr/bin/env python3
 """Runs README.md's two grep commands in $PROGRAM. Each warns, is blank and breaks in turn."""
-import json
 import os
 import re
 from pathlib import Path
 
-from harness import ask, daemon, wait_for
+from harness import ask, daemon, readme_items, wait_for
 
-readme = (Path(__file__).parent.parent / "README.md").read_text(encoding="utf-8")
-[config] = [block for block in re.findall("```json(.*?)```", readme, re.S) if "raid" in block]
 backup, raid = Path("backup.state"), Path("raid.state")
 os.environ.update(HOME=os.getcwd(), LC_ALL="C.UTF-8")
 
@@ -19,7 +16,7 @@ def run_both(status=""):
     wait_for(lambda: ask("status").count(f"waiting, {status}") == 2, every=0.002)
 
 
-with daemon(json.loads(config)["items"]):
+with daemon(readme_items("raid")):
     backup.write_text("backup failed\n")
     raid.write_text("md0 degraded\nmd1 degraded\n")
     run_both("fresh")

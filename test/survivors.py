@@ -4,17 +4,16 @@ import contextlib
 import ctypes
 import os
 import signal
-import tempfile
 from pathlib import Path
 
 from hangs import COMMAND, HANGS, libc, started, unkillable
-from harness import ask, daemon, wait_for
+from harness import ask, daemon, enter_new_folder, wait_for
 
 PR_SET_CHILD_SUBREAPER = 36
 
 
 def check(hang, ending):
-    os.chdir(tempfile.mkdtemp(dir=top))
+    enter_new_folder()
     Path("hang.py").write_text(hang)
     items = [{"command": COMMAND, "timeout": "5s" if ending == "timeout" else "1m"}]
     with contextlib.ExitStack() as daemons:
@@ -45,7 +44,6 @@ def check(hang, ending):
 
 # As in a container with no init, nothing reaps a survivor. Its zombie mustn't hold the item back.
 libc.prctl(PR_SET_CHILD_SUBREAPER, ctypes.c_long(1))
-top = os.getcwd()
 for survivor, hang in HANGS.items():
     for ending in ("timeout", "exit", "restart", "crash"):
         print(f"{survivor} survives: {ending}", flush=True)

@@ -2,18 +2,14 @@
 """Shows $PROGRAM's line in a real tmux, with the settings that README.md gives."""
 import contextlib
 import os
-import shutil
 import string
 import subprocess
-import sys
 import time
 from pathlib import Path
 
-from harness import ODD_NAMES, daemon, make_directory, wait_for
+from harness import ODD_NAMES, TOP, daemon, make_directory, readme_example, skip_without, wait_for
 
-if not shutil.which("tmux"):
-    Path(os.environ["SKIP_FILE"]).write_text("tmux isn't installed")
-    sys.exit()
+skip_without("tmux")
 
 
 def tmux(server, *arguments):
@@ -48,14 +44,11 @@ def shown(text):
         return on_screen()
 
 
-readme = (Path(__file__).parent.parent / "README.md").read_text(encoding="utf-8")
-settings = [line for line in readme.splitlines() if line.startswith("set -g ")]
-Path("tmux.conf").write_text("\n".join(settings) + "\n")
+Path("tmux.conf").write_text(readme_example("set -g "))
 os.mkdir("path")
 os.symlink(os.environ["PROGRAM"], "path/statusline")
 os.symlink("run", "statusline")
-here = os.getcwd()
-os.environ.update(PATH=f"{here}/path:{os.environ['PATH']}", XDG_RUNTIME_DIR=here, LC_ALL="C.UTF-8")
+os.environ.update(PATH=f"{TOP}/path:{os.environ['PATH']}", XDG_RUNTIME_DIR=TOP, LC_ALL="C.UTF-8")
 
 for text in [
     "3 unread in #Help",
