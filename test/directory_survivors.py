@@ -6,7 +6,7 @@ import os
 from pathlib import Path
 from urllib.parse import quote
 
-from hangs import COMMAND, HANGS, started, unkillable
+from hangs import COMMAND, HANGS, check_held_back, started, unkillable
 from harness import ask, daemon, enter_new_folder, make_directory, wait_for
 
 command = f"cat branch || {{ {COMMAND}; }}"
@@ -23,14 +23,8 @@ def visit_others(count):
 def check(hang):
     # The command only hangs here, where there's no branch.
     enter_new_folder()
-    here = quote(os.getcwd())
+    here = os.getcwd()
     Path("hang.py").write_text(hang)
-
-    def is_held_back():
-        ask(f"line 80 {here}")
-        ask(f"poke git {here}")
-        wait_for(lambda: len(started()) > 1 or "an earlier run is still alive" in ask("status"))
-        return len(started()) == 1
 
     def is_forgotten():
         visit_others(32)
@@ -38,21 +32,21 @@ def check(hang):
 
     with contextlib.ExitStack() as daemons:
         first = daemons.enter_context(daemon([git]))
-        ask(f"line 80 {here}")
+        ask(f"line 80 {quote(here)}")
         wait_for(started)
         with unkillable(started()[0]):
             Path("exit").touch()
-            assert is_held_back()
+            check_held_back(here)
 
             # It can't be forgotten during a try at its lock, so this may take a few rounds.
             wait_for(is_forgotten)
-            assert is_held_back()
+            check_held_back(here)
 
             first.terminate()
             first.wait()
             daemons.enter_context(daemon([git]))
             visit_others(33)
-            assert is_held_back()
+            check_held_back(here)
 
         wait_for(lambda: len(started()) == 2)
 

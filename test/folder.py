@@ -9,7 +9,7 @@ import subprocess
 from pathlib import Path
 from urllib.parse import quote
 
-from hangs import COMMAND, HANGS, started, unkillable
+from hangs import COMMAND, HANGS, check_held_back, started, unkillable
 from harness import ask, daemon, enter_new_folder, make_directory, serve_command, wait_for
 
 ITEMS = [
@@ -106,9 +106,7 @@ def an_earlier_versions_run_isnt_started_twice(survivor):
             before = state("run/runs/i0")
 
             daemons.enter_context(daemon(items))
-            ask("line 80")
-            wait_for(lambda: len(started()) > 1 or "an earlier run is still alive" in ask("status"))
-            assert len(started()) == 1, "the command is running twice"
+            check_held_back()
 
         wait_for(lambda: len(started()) == 2)
     assert state("run/runs/i0") == before

@@ -4,9 +4,8 @@ import os
 import shutil
 import subprocess
 from pathlib import Path
-from urllib.parse import quote
 
-from harness import TOP, ask, daemon, readme_items, skip_without, wait_for
+from harness import TOP, daemon, readme_items, run_again, skip_without
 
 skip_without("git")
 os.environ.update(HOME=TOP, GIT_CEILING_DIRECTORIES=TOP)
@@ -17,11 +16,7 @@ def git(*arguments):
 
 
 def shows(path, status, text):
-    directory = quote(f"{TOP}/{path}")
-    ask(f"poke git {directory}")
-    ask(f"line 80 {directory}")
-    wait_for(lambda: f"/{path}: waiting, {status}" in ask("status"))
-    assert (reply := ask(f"line 80 {directory}")) == f"ok {text}\n", reply
+    assert (line := run_again(status, f"{TOP}/{path}")) == text, line
 
 
 with daemon(readme_items("git")):

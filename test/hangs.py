@@ -5,7 +5,7 @@ import os
 import signal
 from pathlib import Path
 
-from harness import skip
+from harness import ask, poke_and_view, skip, wait_for
 
 PTRACE_DETACH, PTRACE_SEIZE, PTRACE_O_TRACEEXIT = 17, 0x4206, 0x40
 libc = ctypes.CDLL(None)
@@ -38,6 +38,13 @@ COMMAND = "echo $PPID > watcher; python3 hang.py & until rm exit 2> /dev/null; d
 
 def started():
     return [int(pid) for pid in Path("pids").read_text().split()]
+
+
+def check_held_back(directory=""):
+    """Checks that the daemon tries to run the command again, and finds its first run alive."""
+    poke_and_view(directory)
+    wait_for(lambda: len(started()) > 1 or "an earlier run is still alive" in ask("status"))
+    assert len(started()) == 1, "the command is running twice"
 
 
 @contextlib.contextmanager

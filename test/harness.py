@@ -10,6 +10,7 @@ import sys
 import tempfile
 import time
 from pathlib import Path
+from urllib.parse import quote
 
 README = Path(__file__).resolve().parent.parent / "README.md"
 
@@ -88,6 +89,28 @@ def wait_for(condition, every=0.05):
                 return
         time.sleep(every)
     raise AssertionError(ask("status"))
+
+
+def poke_and_view(directory=""):
+    """Makes every item due, and views it, so that it runs."""
+    names = set(re.findall(r"^[\w-]+", ask("status").removeprefix("ok "), re.M))
+    assert ask(f"poke {' '.join(names)} {quote(directory)}") == "ok \n"
+    ask(f"line 80 {quote(directory)}")
+
+
+def run_again(state="", directory="", width=80):
+    """Runs every item, and returns the line once each has ended in a state that begins this way."""
+
+    def has_ended():
+        states = re.findall(f"^.*?{re.escape(quote(directory))}: (.*)", ask("status"), re.M)
+        pattern = f"waiting, (?!no answer yet){state}"
+        return states and all(re.match(pattern, now) for now in states)
+
+    poke_and_view(directory)
+    wait_for(has_ended, every=0.002)
+    reply = ask(f"line {width} {quote(directory)}")
+    assert reply.startswith("ok ") and reply.endswith("\n"), reply
+    return reply[3:-1]
 
 
 @contextlib.contextmanager

@@ -6,7 +6,7 @@ import subprocess
 import time
 from pathlib import Path
 
-from harness import ask, daemon, wait_for
+from harness import ask, daemon, run_again
 
 RAID = """exec > >(tee -a raid.log)
 read -r state < raid.state
@@ -25,15 +25,6 @@ WAYS = [
 ]
 
 
-def run_all():
-    """Returns the line, once every item has run again."""
-    names = [line.partition(":")[0] for line in ask("status")[3:].splitlines()]
-    ask(f"poke {' '.join(names)}")
-    ask("line 80")
-    wait_for(lambda: "running" not in (now := ask("status")) and "yet" not in now, every=0.005)
-    return ask("line 9999")[3:-1]
-
-
 def is_gone(pid):
     try:
         return "State:\tZ" in Path(f"/proc/{pid}/status").read_text()
@@ -46,17 +37,17 @@ def a_script_that_keeps_a_log_gives_its_warning():
     Path("raid.state").write_text("degraded\n")
     with daemon([{"command": "bash raid.sh"}]):
         for count in range(1, 101):
-            assert (line := run_all()) == "RAID degraded", (count, line)
+            assert (line := run_again()) == "RAID degraded", (count, line)
             assert Path("raid.log").read_text() == "RAID degraded\n" * count
 
         Path("raid.state").write_text("ok\n")
-        assert run_all() == ""
+        assert run_again() == ""
 
 
 def a_late_word_counts_unless_the_command_failed():
     late = "(sleep 0.1; echo late) &"
     with daemon([{"command": late}, {"command": f"{late} exit 1"}]):
-        assert run_all() == "late | i1?"
+        assert run_again() == "late | i1?"
         assert "i1: waiting, failed: it exited with 1\n" in ask("status")
 
 
@@ -66,7 +57,7 @@ def whatever_finishes_in_time_is_in_the_answer():
         late = f"sleep {delay}; echo late"
         start = f"printf 'early '; sleep {before}; "
         with daemon([{"command": start + way.replace("PRINT", late)} for way in WAYS]):
-            answers = run_all().split(" | ")
+            answers = run_again(width=9999).split(" | ")
         assert answers == ["early late"] * len(WAYS), (before, delay, answers)
 
 
@@ -77,16 +68,16 @@ def so_is_a_process_that_the_command_didnt_start():
     helper = "read pid < asked; exec > /proc/$pid/fd/1; echo > taken; sleep 0.3; echo late"
     with daemon([{"command": "(echo $$ > asked); read _ < taken"}]):
         with subprocess.Popen(["timeout", "30", "sh", "-c", helper]):
-            assert (line := run_all()) == "late", line
+            assert (line := run_again()) == "late", line
 
 
 def nothing_else_is_waited_for():
     with daemon([{"command": "(sleep 1.5; echo late) & printf early"}]):
-        assert run_all() == "early"
+        assert run_again() == "early"
 
     def time_taken():
         start = time.monotonic()
-        assert run_all() == "up"
+        assert run_again() == "up"
         return time.monotonic() - start
 
     with daemon([{"command": "echo up"}]):
@@ -96,7 +87,7 @@ def nothing_else_is_waited_for():
 def what_doesnt_finish_is_killed():
     with daemon([{"command": "sleep 60 & echo $! > pid; echo up"}]):
         start = time.monotonic()
-        assert run_all() == "up"
+        assert run_again() == "up"
         assert time.monotonic() - start < 2
         assert is_gone(int(Path("pid").read_text()))
 
@@ -104,14 +95,14 @@ def what_doesnt_finish_is_killed():
 def the_wait_counts_toward_the_timeout():
     for timeout, line, state in [("200ms", "bg?", "failed: it timed out"), ("2s", "up", "fresh")]:
         with daemon([{"name": "bg", "command": "sleep 60 & echo up", "timeout": timeout}]):
-            assert run_all() == line
+            assert run_again() == line
             assert ask("status") == f"ok bg: waiting, {state}\n"
 
 
 def only_the_commands_own_exit_counts():
-    items = [{"name": "up", "command": "(exit 3) & echo up"}, {"name": "k", "command": "kill -9 $$"}]
-    with daemon(items):
-        assert run_all() == "up | k?"
+    up = {"name": "up", "command": "(exit 3) & echo up"}
+    with daemon([up, {"name": "k", "command": "kill -9 $$"}]):
+        assert run_again() == "up | k?"
         status = ask("status")
         assert status == "ok up: waiting, fresh\nk: waiting, failed: it was killed by signal 9\n"
 

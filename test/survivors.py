@@ -6,7 +6,7 @@ import os
 import signal
 from pathlib import Path
 
-from hangs import COMMAND, HANGS, libc, started, unkillable
+from hangs import COMMAND, HANGS, check_held_back, libc, started, unkillable
 from harness import ask, daemon, enter_new_folder, wait_for
 
 PR_SET_CHILD_SUBREAPER = 36
@@ -34,10 +34,7 @@ def check(hang, ending):
                 first.wait()
                 daemons.enter_context(daemon(items))
 
-            ask("line 80")
-            ask("poke i0")
-            wait_for(lambda: len(started()) > 1 or "an earlier run is still alive" in ask("status"))
-            assert len(started()) == 1, "the command is running twice"
+            check_held_back()
 
         wait_for(lambda: len(started()) == 2)
 
