@@ -17,6 +17,9 @@ README = Path(__file__).resolve().parent.parent / "README.md"
 # The empty folder that the script was started in.
 TOP = os.getcwd()
 
+# With this setting, an item's answer is old from a poke until a later run has replaced it.
+NO_GRACE = {"grace": "1us"}
+
 # If any part of one of these directory names is run as code, it makes a file named x.
 ODD_NAMES = [
     "my 100%",
@@ -99,11 +102,15 @@ def poke_and_view(directory=""):
 
 
 def run_again(state="", directory="", width=80):
-    """Runs every item, and returns the line once each has ended in a state that begins this way."""
+    """Runs every item, and returns the line once each has ended in a state that begins this way.
+
+    Until a run starts, `status` still describes the last one. So an item that may end in the same
+    state twice running needs NO_GRACE.
+    """
 
     def has_ended():
         states = re.findall(f"^.*?{re.escape(quote(directory))}: (.*)", ask("status"), re.M)
-        pattern = f"waiting, (?!no answer yet){state}"
+        pattern = f"waiting, (?!no answer yet|old){state}"
         return states and all(re.match(pattern, now) for now in states)
 
     poke_and_view(directory)

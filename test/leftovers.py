@@ -6,7 +6,7 @@ import subprocess
 import time
 from pathlib import Path
 
-from harness import ask, daemon, run_again
+from harness import NO_GRACE, ask, daemon, run_again
 
 RAID = """exec > >(tee -a raid.log)
 read -r state < raid.state
@@ -35,7 +35,7 @@ def is_gone(pid):
 def a_script_that_keeps_a_log_gives_its_warning():
     Path("raid.sh").write_text(RAID)
     Path("raid.state").write_text("degraded\n")
-    with daemon([{"command": "bash raid.sh"}]):
+    with daemon([{"command": "bash raid.sh", **NO_GRACE}]):
         for count in range(1, 101):
             assert (line := run_again()) == "RAID degraded", (count, line)
             assert Path("raid.log").read_text() == "RAID degraded\n" * count
@@ -80,7 +80,7 @@ def nothing_else_is_waited_for():
         assert run_again() == "up"
         return time.monotonic() - start
 
-    with daemon([{"command": "echo up"}]):
+    with daemon([{"command": "echo up", **NO_GRACE}]):
         assert min(time_taken() for _ in range(20)) < 0.1
 
 

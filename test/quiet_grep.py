@@ -4,12 +4,12 @@ import os
 import re
 from pathlib import Path
 
-from harness import ask, daemon, readme_items, run_again
+from harness import NO_GRACE, ask, daemon, readme_items, run_again
 
 backup, raid = Path("backup.state"), Path("raid.state")
 os.environ.update(HOME=os.getcwd(), LC_ALL="C.UTF-8")
 
-with daemon(readme_items("raid")):
+with daemon([{**item, **NO_GRACE} for item in readme_items("raid")]):
     backup.write_text("backup failed\n")
     raid.write_text("md0 degraded\nmd1 degraded\n")
     assert run_again("fresh") == "backup failed | md0 degraded"
