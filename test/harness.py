@@ -54,6 +54,13 @@ def readme_items(name):
     return json.loads(readme_example(f'"name": "{name}"'))["items"]
 
 
+def install():
+    """Puts the program on the PATH as statusline."""
+    os.mkdir(f"{TOP}/path")
+    os.symlink(os.environ["PROGRAM"], f"{TOP}/path/statusline")
+    os.environ["PATH"] = f"{TOP}/path:{os.environ['PATH']}"
+
+
 def enter_new_folder():
     os.chdir(tempfile.mkdtemp(dir=TOP))
 

@@ -7,7 +7,7 @@ import subprocess
 import time
 from pathlib import Path
 
-from harness import ODD_NAMES, TOP, daemon, make_directory, readme_example, skip_without, wait_for
+from harness import ODD_NAMES, TOP, daemon, install, make_directory, readme_example, skip_without, wait_for
 
 skip_without("tmux")
 
@@ -45,10 +45,9 @@ def shown(text):
 
 
 Path("tmux.conf").write_text(readme_example("set -g "))
-os.mkdir("path")
-os.symlink(os.environ["PROGRAM"], "path/statusline")
+install()
 os.symlink("run", "statusline")
-os.environ.update(PATH=f"{TOP}/path:{os.environ['PATH']}", XDG_RUNTIME_DIR=TOP, LC_ALL="C.UTF-8")
+os.environ.update(XDG_RUNTIME_DIR=TOP, LC_ALL="C.UTF-8")
 
 for text in [
     "3 unread in #Help",
